@@ -1,0 +1,40 @@
+// A recipe says how a warp is folded, and how it's bound for each of its dye baths.
+import ./dye { Color, Dye, undyed }
+import ./fold { Cell, Fold, cell_count }
+
+// Whether each cell of the frame is bound, by stretch and then by bundle.
+pub type Bindings = [[Bool; cell_count]; cell_count]
+
+pub const no_bindings: Bindings = [[false; cell_count]; cell_count]
+
+pub data Bath { dye: Dye, bindings: Bindings }
+
+pub data Recipe { across: Fold, along: Fold, baths: List<Bath> }
+
+// The color of plain cotton that has been dipped in each of these dyes in turn.
+pub spec fn after_dips(dyes: [Dye]) -> Color {
+  last = dyes.last() else return undyed
+  after_dips(dyes[..dyes.size - 1]).dipped(last)
+}
+
+// The dyes of the baths in which this stretch of this bundle is unbound.
+pub spec fn dyes_reaching(baths: [Bath], bundle: Cell, stretch: Cell) -> [Dye] {
+  baths.filter(bath => not bath.bindings[stretch][bundle]).map(bath => bath.dye)
+}
+
+// Returns the color of one stretch of a bundle after these baths.
+pub fn color_after(baths: [Bath], bundle: Cell, stretch: Cell) -> Color {
+  claim result == after_dips(dyes_reaching(baths, bundle, stretch))
+
+  // No dye gets under a binding that stays on throughout.
+  claim if baths.all(bath => bath.bindings[stretch][bundle]) { result == undyed }
+
+  var color = undyed
+  for done, bath in baths {
+    invariant color == after_dips(dyes_reaching(baths[..done], bundle, stretch))
+
+    if not bath.bindings[stretch][bundle] { color = color.dipped(bath.dye) }
+  }
+
+  color
+}
