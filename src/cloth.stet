@@ -1,0 +1,115 @@
+// A length of cloth, which records how far out of line each thread lay at each pick of the weft.
+//
+// Distances along a thread are in steps, which are much finer than a pick. That's what makes the
+// pattern's edges soft.
+import arrays
+import ./dye { Color, undyed }
+import ./fold { Place }
+import ./recipe { Recipe }
+import ./warp { Thread, Warp, segment_count, thread_count }
+
+pub const steps_per_pick = 16
+const picks_per_segment = 2
+const steps_per_segment = steps_per_pick * picks_per_segment
+
+// Each thread has this many picks of plain cotton at both ends. That's as far as it can shift, so
+// its whole pattern always lands in the cloth.
+pub const margin = 6
+pub const pick_count = margin + segment_count * picks_per_segment + margin
+pub const max_shift = margin * steps_per_pick
+
+// How many steps a thread can creep in one pick. It's less than a pick, so no thread runs backward.
+const max_creep = 4
+
+// How many steps a thread's pattern is ahead of where it should be.
+pub type Shift = i8 where -max_shift <= it <= max_shift
+pub type Shifts = [Shift; thread_count]
+pub type Pick = Int where 0 <= it < pick_count
+
+pub type Cloth { pub readonly recipe: Recipe, pub readonly picks: List<Shifts> }
+  claim @picks.size <= pick_count
+  claim every pick in 1..@picks.size {
+    every column in 0..thread_count {
+      -max_creep <= Int(@picks[pick][column]) - Int(@picks[pick - 1][column]) <= max_creep
+    }
+  }
+
+// Returns a warp that's dyed by this recipe, with nothing woven yet.
+pub fn Cloth.new(take recipe: Recipe) -> Cloth { Cloth { recipe, picks: [] } }
+
+pub fn Cloth.is_finished(self) -> Bool { @picks.size == pick_count }
+
+// Weaves one pick, in which each thread creeps toward the shift that its tension pulls it to.
+pub fn Cloth.weave(edit self, pulls: Shifts) {
+  require not @is_finished()
+  claim @recipe == old @recipe
+  claim @picks.size == old @picks.size + 1 and @picks[..old @picks.size] == old @picks
+
+  shifts: Shifts = arrays.filled_by(column => crept(@shift(pick_count - 1, column), pulls[column]))
+  @picks.push(shifts)
+}
+
+fn crept(shift: Shift, pull: Shift) -> Shift {
+  Shift(Int(pull).clamp(Int(shift) - max_creep, Int(shift) + max_creep))
+}
+
+// The part of a thread that isn't woven yet hangs from where the last pick left it.
+fn Cloth.shift(self, pick: Pick, column: Place) -> Shift {
+  if @picks.is_empty() { 0 } else { @picks[min(pick, @picks.size - 1)][column] }
+}
+
+// Returns the point of a thread that lies at the top of a pick, in steps from its pattern's start.
+pub fn Cloth.position(self, pick: Pick, column: Place) -> Int {
+  (pick - margin) * steps_per_pick + @shift(pick, column)
+}
+
+fn segment_at(position: Int) -> Int { position.floor_div(steps_per_segment) }
+
+// Each pick is further along a thread than the one before, and no segment is jumped over.
+pub proof fn colors_keep_their_order(cloth: Cloth, pick: Pick, column: Place) {
+  require pick > 0
+
+  spec before = cloth.position(pick - 1, column)
+  spec after = cloth.position(pick, column)
+  claim before < after
+  claim 0 <= segment_at(after) - segment_at(before) <= 1
+}
+
+// The cloth starts before a thread's pattern does, and lasts until it has ended.
+pub proof fn no_color_falls_off_an_end(cloth: Cloth, column: Place) {
+  claim cloth.position(0, column) <= 0
+  claim cloth.position(pick_count - 1, column) + steps_per_pick >= segment_count * steps_per_segment
+}
+
+fn segment_color(thread: Thread, segment: Int) -> Color {
+  if 0 <= segment < segment_count { thread.colors[segment] } else { undyed }
+}
+
+// Returns how the pick's length of thread that starts at `position` looks. Where two segments meet
+// in it, the eye sees a mix of the two.
+fn pick_color(thread: Thread, position: Int) -> Color {
+  segment = segment_at(position)
+  overhang = max(position.floor_mod(steps_per_segment) + steps_per_pick - steps_per_segment, 0)
+  share = overhang * 100 / steps_per_pick
+  segment_color(thread, segment).blend(segment_color(thread, segment + 1), share)
+}
+
+pub type Row = [Color; thread_count]
+
+// Returns a row of colors for every pick, including those that are still to be woven.
+pub fn Cloth.rows(self) -> List<Row> {
+  claim result.size == pick_count
+
+  // A column shows one thread of the warp from top to bottom, and nothing else.
+  claim every pick, row in result {
+    every column, color in row {
+      color == pick_color(Warp(@recipe).threads[column], @position(pick, column))
+    }
+  }
+
+  dyed = Warp(@recipe)
+  List.filled_by(pick_count, pick => {
+    row: Row = arrays.filled_by(column => pick_color(dyed.threads[column], @position(pick, column)))
+    row
+  })
+}

@@ -1,0 +1,70 @@
+import ./dye { Dye }
+import ./fold { cell_count }
+import ./recipe { Bath }
+
+// Each stretch is unbound in a bath of its own, so it differs from its neighbors.
+fn stripes() -> Recipe {
+  baths = List.filled_by(cell_count, stretch => {
+    var bindings = [[true; cell_count]; cell_count]
+    bindings[stretch] = [false; cell_count]
+    Bath { dye: Dye.all[stretch % Dye.all.size], bindings }
+  })
+
+  Recipe { across: :flat, along: :repeat_four, baths }
+}
+
+// Weaves a whole length, and pulls every thread by each of the shifts in turn, for `hold` picks.
+fn woven(pulls: [Shift], hold: Size) -> Cloth {
+  var cloth = Cloth(stripes())
+  for pick in 0..pick_count { cloth.weave([pulls[pick / hold % pulls.size]; thread_count]) }
+  cloth
+}
+
+fn column_of(cloth: Cloth, column: Place) -> List<Color> { cloth.rows().map(row => row[column]) }
+
+test "under even tension, the cloth is the warp between two plain margins" {
+  var expected = List.filled(margin, undyed)
+  for color in Warp(stripes()).threads[5].colors { expected.extend([color, color]) }
+  expected.grow_by(margin, undyed)
+
+  cloth = woven([0], 1)
+  expect cloth.is_finished() and column_of(cloth, 5) == expected
+}
+
+test "a thread creeps gradually, and leaves its neighbors in line" {
+  var cloth = Cloth(stripes()), pulls: Shifts = [0; thread_count]
+  pulls[7] = 16
+  for _ in 0..5 { cloth.weave(pulls) }
+  expect cloth.picks.map(shifts => shifts[7]) == [4, 8, 12, 16, 16]
+  expect column_of(cloth, 7)[5..100] == column_of(cloth, 6)[6..101]
+}
+
+test "an edge that falls inside a pick is soft" {
+  first = Warp(stripes()).threads[0].colors[0]
+  colors = column_of(woven([4], 1), 0)
+  expect colors[margin - 2..margin + 1] == [undyed, undyed.blend(first, 25), first]
+}
+
+fn is_on_the_way(color: Color, from: Color, to: Color) -> Bool {
+  for share in 0..100 {
+    if from.blend(to, share) == color { return true }
+  }
+
+  false
+}
+
+test "however a thread is pulled, its colors all show, in order" (first: Shift, rest: List<Shift>) {
+  cloth = woven([first] + rest, each(1, 7, 54))
+  var dyed: List<Color> = [undyed]
+  dyed.extend(Warp(stripes()).threads[0].colors)
+  dyed.extend([undyed, undyed])
+
+  // Each pick is between the same two colors as the last one, or else between the next two.
+  var reached = 0
+  for color in column_of(cloth, 0) {
+    if not is_on_the_way(color, dyed[reached], dyed[reached + 1]) { reached += 1 }
+    expect is_on_the_way(color, dyed[reached], dyed[reached + 1])
+  }
+
+  expect reached >= segment_count
+}
