@@ -1,0 +1,102 @@
+// The weights that hang from the warp, and how far they pull each thread out of line.
+import arrays
+import random { Rng }
+import ./cloth { Shift, Shifts, max_shift }
+import ./fold { Place }
+import ./warp { thread_count }
+
+pub const weight_count = 8
+pub const threads_per_weight = thread_count / weight_count
+
+pub type Weight = Int where 0 <= it < weight_count
+
+// How many stones are on a weight.
+pub const min_load = 1
+pub const max_load = 9
+pub type Load = Int where min_load <= it <= max_load
+const usual_load = 5
+
+// Even at the right tension, a thread lies up to this many steps out of line.
+const max_offset = 7
+type Offset = Int where -max_offset <= it <= max_offset
+
+// How many steps a thread moves for each stone too many or too few.
+const min_give = 4
+const max_give = 22
+type Give = Int where min_give <= it <= max_give
+
+// No two handspun threads are alike, so a group that's pulled unevenly frays as well as slides.
+data Fiber { offset: Offset, give: Give }
+
+// The threads of one weight loosen or tighten about once in this many picks.
+const picks_per_drift = 10
+
+// `needs` has the load that would hold each weight's threads evenly just now.
+pub type Tension {
+  pub readonly loads: [Load; weight_count],
+  pub readonly needs: [Load; weight_count],
+  fibers: [Fiber; thread_count],
+}
+
+pub fn Tension.new(edit rng: Rng) -> Tension {
+  Tension {
+    loads: [usual_load; weight_count],
+    needs: [usual_load; weight_count],
+    fibers: spin(edit rng),
+  }
+}
+
+fn spin(edit rng: Rng) -> [Fiber; thread_count] {
+  arrays.filled_by(_ => Fiber {
+    offset: rng.between(-max_offset, max_offset),
+    give: rng.between(min_give, max_give),
+  })
+}
+
+// Ties a new warp to the weights, which stay as they were.
+pub fn Tension.tie_on(edit self, edit rng: Rng) { @fibers = spin(edit rng) }
+
+// Returns how many stones too heavy a weight is. That's negative if its threads are slack.
+pub fn Tension.excess(self, weight: Weight) -> Int { @loads[weight] - @needs[weight] }
+
+// Adds a stone, or takes one off, unless the weight is at its limit.
+pub fn Tension.adjust(edit self, weight: Weight, is_heavier: Bool) {
+  // A weight pulls only its own threads.
+  claim every column in 0..thread_count {
+    if column / threads_per_weight != weight { @pull(column) == (old self).pull(column) }
+  }
+
+  // Whatever the drift has done, the right key brings a weight one stone nearer to even.
+  claim if is_heavier and (old self).excess(weight) < 0 {
+    @excess(weight) == (old self).excess(weight) + 1
+  }
+
+  claim if not is_heavier and (old self).excess(weight) > 0 {
+    @excess(weight) == (old self).excess(weight) - 1
+  }
+
+  if Load.of(@loads[weight] + if is_heavier { 1 } else { -1 }) is some(load) {
+    @loads[weight] = load
+  }
+}
+
+// Lets one pick's time pass. A need tends back toward the usual load, so an untended loom wavers
+// but doesn't get steadily worse.
+pub fn Tension.drift(edit self, edit rng: Rng) {
+  if rng.below(picks_per_drift) != 0 { return }
+  weight = rng.below(weight_count)
+  goal = rng.between(min_load, max_load)
+  @needs[weight] += (goal - @needs[weight]).clamp(-2, 2)
+}
+
+// Returns the shift that a thread is creeping toward. A heavy weight drags its pattern down.
+pub fn Tension.pull(self, column: Place) -> Shift {
+  // Even tension holds a thread within half a pick of its place.
+  claim if @excess(column / threads_per_weight) == 0 { -8 <= result <= 8 }
+
+  fiber = @fibers[column]
+  steps = fiber.offset - @excess(column / threads_per_weight) * fiber.give
+  Shift(steps.clamp(-max_shift, max_shift))
+}
+
+pub fn Tension.pulls(self) -> Shifts { arrays.filled_by(column => @pull(column)) }
