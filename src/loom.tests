@@ -1,0 +1,54 @@
+import ./cloth { pick_count }
+import ./dye { Dye }
+import ./recipe { Bath, no_bindings }
+import ./tension { weight_count }
+
+fn plain(dye: Dye) -> Recipe {
+  Recipe { across: :flat, along: :flat, baths: [Bath { dye, bindings: no_bindings }] }
+}
+
+// Weaves to the end of a length. A weaver who tends it makes one adjustment after each pick.
+fn next_length(edit loom: Loom, is_tended: Bool = false) -> Cloth {
+  loop {
+    if loom.advance() is some(length) { return length }
+    if not is_tended { continue }
+    for weight in 0..weight_count {
+      excess = loom.tension.excess(weight)
+      if excess != 0 {
+        loom.adjust(weight, is_heavier: excess < 0)
+        break
+      }
+    }
+  }
+}
+
+fn total_shift(length: Cloth) -> Int {
+  length.picks.sum(shifts => shifts[..].sum(shift => Int(shift).abs()))
+}
+
+test "warps are woven in the order that they were sent, and then the last is repeated" {
+  var loom = Loom(plain(:indigo), 1), dyes = List<Dye>()
+  loom.send(plain(:madder))
+  loom.send(plain(:weld))
+  for _ in 0..4 {
+    length = next_length(edit loom)
+    expect length.picks.size == pick_count
+    dyes.push(length.recipe.baths[0].dye)
+  }
+
+  expect dyes == [:indigo, :madder, :weld, :weld]
+}
+
+test "no two lengths from one recipe are alike" {
+  var loom = Loom(plain(:indigo), 1)
+  first = next_length(edit loom)
+  expect next_length(edit loom).picks != first.picks
+}
+
+test "tending the weights keeps the pattern much truer" {
+  var tended = Loom(plain(:indigo), each(1, 2, 3, 4, 5)), untended = copy tended
+  _ = next_length(edit tended, is_tended: true)
+  _ = next_length(edit untended)
+  expect 2 * total_shift(next_length(edit tended, is_tended: true))
+    < total_shift(next_length(edit untended))
+}
