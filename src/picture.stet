@@ -1,0 +1,64 @@
+// Draws cloth on a terminal, with a column for each thread and two picks in each row of text.
+import colors { ColorSupport }
+import extra/tui { Frame, Style }
+import ./cloth { Row }
+import ./dye { Color, rgb }
+
+// With few colors or none, a dye is shown only by how dark it is.
+pub type Ink = color | shades
+
+pub fn ink_for(support: ColorSupport) -> Ink {
+  match support {
+    :ansi256 | :true_color => :color
+    :plain | :no_color | :ansi16 => :shades
+  }
+}
+
+const black = rgb(0, 0, 0)
+
+pub const wood = Style { color: :rgb(190, 140, 84) }
+pub const muted = Style { dim: true }
+pub const strong = Style { bold: true }
+
+pub fn on_screen(color: Color) -> tui.Color { :rgb(color.red, color.green, color.blue) }
+
+// Returns from 0 for black to 255 for white.
+pub fn lightness(color: Color) -> Int {
+  (3 * Int(color.red) + 6 * Int(color.green) + Int(color.blue)) / 10
+}
+
+pub table shade(light: Int) -> Str {
+  0..=44    => " "
+  45..=99   => "░"
+  100..=159 => "▒"
+  160..=214 => "▓"
+  else      => "█"
+}
+
+// Draws one row of text, whose top half is `upper` and whose bottom half is `lower`.
+pub fn put_picks(edit frame: Frame, left: Int, top: Int, upper: Row, lower: Row, ink: Ink) {
+  for column in 0..upper.size {
+    match ink {
+      :color => {
+        // A thread is a little darker where it dips under the weft, which gives the cloth a grain.
+        style = Style {
+          color: on_screen(upper[column].blend(black, if column % 2 == 0 { 0 } else { 4 })),
+          background: on_screen(lower[column].blend(black, if column % 2 == 0 { 4 } else { 0 })),
+        }
+
+        frame.put(left + column, top, "▀", style)
+      }
+      :shades => {
+        mixed = upper[column].blend(lower[column], 50)
+        frame.put(left + column, top, shade(lightness(mixed)), Style {})
+      }
+    }
+  }
+}
+
+// Draws the rows downward from `top`. An odd one at the end is left out.
+pub fn put_cloth(edit frame: Frame, left: Int, top: Int, rows: [Row], ink: Ink) {
+  for line in 0..rows.size / 2 {
+    put_picks(edit frame, left, top + line, rows[2 * line], rows[2 * line + 1], ink)
+  }
+}

@@ -1,0 +1,22 @@
+import ./dye { undyed }
+import ./warp { thread_count }
+
+fn drawn(ink: Ink) -> Frame {
+  var upper = [undyed; thread_count], frame = Frame((thread_count, 1))
+  upper[0] = rgb(0, 0, 200)
+  upper[1] = rgb(100, 0, 0)
+  put_cloth(edit frame, 0, 0, [upper, [undyed; thread_count]], ink)
+  frame
+}
+
+test "each thread has a column, with one pick above the other" {
+  frame = drawn(:color)
+  expect frame.text().trim() == "▀".repeat(thread_count)
+  expect frame.runs()[0][0].style
+    == Style { color: :rgb(0, 0, 200), background: :rgb(231, 221, 199) }
+  expect frame.runs()[0][1].style == Style { color: :rgb(96, 0, 0), background: on_screen(undyed) }
+}
+
+test "without color, a dyed thread is darker" {
+  expect drawn(:shades).text().trim() == "▒▒" + "█".repeat(thread_count - 2)
+}
