@@ -1,0 +1,147 @@
+// The loom's room. As on a warp-weighted loom, the cloth is at the top and the weights hang below.
+import extra/term_ui as ui
+import extra/tui { Frame, Run, Style }
+import ./app { App }
+import ./cloth { Row, pick_count }
+import ./keys { is_typed, pressed_step, show_hints }
+import ./loom { Loom }
+import ./picture { Ink, muted, on_screen, put_cloth, strong, wood }
+import ./recipe { Recipe }
+import ./tension { Weight, threads_per_weight, weight_count }
+import ./warp { thread_count }
+
+// The threads, with a post on each side.
+pub const loom_width = thread_count + 2
+
+const bare_warp_rows = 1
+const weight_rows = 4
+
+pub fn show(edit app: App, ink: Ink) {
+  ui.row(height: :fill, gap: 2, () => {
+    ui.column(width: :fixed(26), () => show_progress(app))
+    show_loom(app.loom, app.weight, ink)
+  })
+
+  show_hints([
+    ("←→ 1-8", "choose a weight"),
+    ("↑", "add a stone"),
+    ("↓", "take one off"),
+    ("- +", "pace"),
+  ])
+  handle_keys(edit app)
+}
+
+fn handle_keys(edit app: App) {
+  if pressed_step() is some((across, down)) {
+    app.move_weight(across)
+    if down != 0 { app.loom.adjust(app.weight, is_heavier: down < 0) }
+  }
+
+  for weight in 0..weight_count {
+    if is_typed(Char('1' + u8(weight))) { app.weight = weight }
+  }
+
+  if is_typed('+') or is_typed('=') { app.change_pace(1) }
+  if is_typed('-') { app.change_pace(-1) }
+}
+
+fn show_progress(app: App) {
+  cloth = app.loom.cloth
+  ui.label("On the loom", style: strong)
+  show_dyes(cloth.recipe)
+  ui.progress_bar(cloth.picks.size, pick_count, style: wood)
+  ui.label("pick {cloth.picks.size} of {pick_count}, {app.pace.name}", style: muted)
+  ui.label("")
+
+  ui.label("Weight {app.weight + 1}", style: strong)
+  ui.label(advice(app.loom.tension.excess(app.weight)))
+  ui.label("")
+
+  ui.label("Next", style: strong)
+  if app.loom.waiting.is_empty() { ui.label("the same again", style: muted) }
+  for waiting in app.loom.waiting { show_dyes(waiting) }
+}
+
+fn show_dyes(recipe: Recipe) {
+  var runs = List<Run>()
+  for bath in recipe.baths {
+    runs.push(Run { text: "●", style: Style { color: on_screen(bath.dye.color) } })
+    runs.push(Run { text: "{bath.dye.name} " })
+  }
+
+  ui.styled_text(runs, wraps: false)
+}
+
+fn advice(excess: Int) -> Text {
+  if excess == 0 { return "Even. Leave it be." }
+  stones = excess.abs().with_noun("stone", "stones")
+  if excess < 0 { "Slack. Add {stones}." } else { "Tight. Take off {stones}." }
+}
+
+// `selected` is the weight to point at.
+pub fn show_loom(loom: Loom, selected: Weight?, ink: Ink) {
+  ui.canvas(width: :fixed(loom_width), (edit frame) => {
+    shuttle_row = frame.rows - weight_rows - bare_warp_rows - 1
+    if shuttle_row < 1 { return }
+
+    rows = loom.cloth.rows()
+    woven = loom.cloth.picks.size
+    in_sight = (if loom.previous is some(previous) { previous.rows() } else { [] }) + rows[..woven]
+    shown = in_sight.last_items(min(2 * (shuttle_row - 1), in_sight.size / 2 * 2))
+    put_posts(edit frame)
+    put_cloth(edit frame, 1, shuttle_row - shown.size / 2, shown, ink)
+    for line in 0..=bare_warp_rows {
+      put_bare_warp(edit frame, shuttle_row + line, rows[min(woven + 2 * line, pick_count - 1)])
+    }
+
+    put_shuttle(edit frame, shuttle_row, woven)
+    for weight in 0..weight_count { put_weight(edit frame, loom, weight, selected == weight) }
+  })
+}
+
+fn put_posts(edit frame: Frame) {
+  frame.put(0, 0, "╦{"═".repeat(thread_count)}╦", wood)
+  for row in 1..frame.rows {
+    frame.put(0, row, "║", wood)
+    frame.put(loom_width - 1, row, "║", wood)
+  }
+}
+
+fn put_bare_warp(edit frame: Frame, top: Int, row: Row) {
+  for column, color in row {
+    frame.put(1 + column, top, "┃", Style { color: on_screen(color) })
+  }
+}
+
+// The shuttle glides from side to side, a little way at each pick.
+fn put_shuttle(edit frame: Frame, top: Int, woven: Size) {
+  shuttle = "◀████▶"
+  stops = 6
+  stop = (woven % (2 * stops) - stops).abs()
+  frame.put(1 + stop * (thread_count - shuttle.char_count()) / stops, top, shuttle, wood)
+}
+
+table strain_color(stones_out: Int) -> tui.Color {
+  0     => :green
+  1..=2 => :yellow
+  else  => :red
+}
+
+fn put_weight(edit frame: Frame, loom: Loom, weight: Weight, is_selected: Bool) {
+  left = 1 + weight * threads_per_weight
+  top = frame.rows - weight_rows
+  excess = loom.tension.excess(weight)
+  strain = Style { color: strain_color(excess.abs()), dim: excess == 0 }
+  cords = if excess < 0 { "╰╮()╭╯" } else if excess > 0 { "╚═╗╔═╝" } else { "╰─╮╭─╯" }
+  stone = Style { color: if is_selected { :yellow } else { :usual }, dim: not is_selected }
+
+  frame.put(left, top, cords, strain)
+  frame.put(left + 1, top + 1, " {loom.tension.loads[weight]}● ", Style { ..stone, reverse: true })
+  frame.put(
+    left,
+    top + 2,
+    if excess < 0 { " slack" } else if excess > 0 { " tight" } else { " even" },
+    strain,
+  )
+  frame.put(left + 1, top + 3, if is_selected { "[{weight + 1}]" } else { " {weight + 1}" }, stone)
+}
