@@ -120,4 +120,7 @@ test "a chart's letter is unbound only in the baths that name it" {
   expect baths.map(bath => bath.bindings[0][3]) == [true, true, true]
 }
 
-test "every pattern has a bath" { expect not each(Pattern.all).recipe().baths.is_empty() }
+test "every pattern is different" {
+  recipes = Pattern.all.map(pattern => pattern.recipe())
+  expect recipes.all(one => recipes.count(other => other == one) == 1)
+}

@@ -10,6 +10,7 @@ pub const no_bindings: Bindings = [[false; cell_count]; cell_count]
 pub data Bath { dye: Dye, bindings: Bindings }
 
 pub data Recipe { across: Fold, along: Fold, baths: List<Bath> }
+  where not baths.is_empty(), "a recipe needs a bath"
 
 // The color of plain cotton that has been dipped in each of these dyes in turn.
 pub spec fn after_dips(dyes: [Dye]) -> Color {

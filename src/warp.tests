@@ -1,5 +1,5 @@
 import ./dye { undyed }
-import ./fold { Fold, Place }
+import ./fold { Fold, Place, cell_count }
 import ./recipe { Bath, no_bindings }
 
 // A madder bath in which only the frame's top left cell is bound.
@@ -37,8 +37,10 @@ test "a stretch that's untied between baths takes only the later dye" {
   expect colors[4] == undyed.dipped(:madder).dipped(:woad)
 }
 
-test "with no baths, the warp is undyed" {
-  warp = Warp(Recipe { across: each(Fold.all), along: each(Fold.all), baths: [] })
+const all_bound = Bath { dye: :iron, bindings: [[true; cell_count]; cell_count] }
+
+test "a warp that's bound all over stays undyed" {
+  warp = Warp(Recipe { across: each(Fold.all), along: each(Fold.all), baths: [all_bound] })
   expect undyed_spots(warp).size == thread_count * segment_count
 }
 
@@ -47,7 +49,7 @@ test "a bath leaves no trace where it was bound" (recipe: Recipe, column: Place,
   stretch = recipe.along.locate(segment).0
   reached = Recipe {
     ..recipe,
-    baths: recipe.baths.filter(bath => not bath.bindings[stretch][bundle]),
+    baths: recipe.baths.filter(bath => not bath.bindings[stretch][bundle]) + [all_bound],
   }
 
   expect Warp(recipe).threads[column].colors[segment]

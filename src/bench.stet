@@ -1,0 +1,83 @@
+// The dye bench, where a recipe is drafted: bindings are tied on a frame, for one bath at a time.
+import ./fold { Cell, cell_count }
+import ./recipe { Bath, Recipe, no_bindings }
+
+// A recipe, and which of its baths the frame shows the bindings for.
+pub data Draft { recipe: Recipe, bath: Size } where bath < recipe.baths.size
+
+// `bundle` and `stretch` are the cursor, and `history` has the drafts that undo goes back to.
+pub type Bench {
+  pub readonly draft: Draft,
+  pub readonly bundle: Cell = 0,
+  pub readonly stretch: Cell = 0,
+  history: List<Frozen<Draft>> = [],
+}
+
+pub type Edit =
+  | toggle_binding
+  // Moves the cursor, and ties or unties the cell that it reaches to match the one that it left.
+  | carry(i8, i8)
+  | invert_bindings
+  | clear_bindings
+  | change_dye(i8)
+  | add_bath
+  | remove_bath
+  | move_bath(i8)
+  | fold_across
+  | fold_along
+  | start_from(Recipe)
+
+pub fn Bench.new(take recipe: Recipe) -> Bench { Bench { draft: Draft { recipe, bath: 0 } } }
+
+pub fn Draft.current(self) -> read Bath { @recipe.baths[@bath] }
+
+pub fn Bench.move_cursor(edit self, across: i8, down: i8) {
+  @bundle = (@bundle + across).floor_mod(cell_count)
+  @stretch = (@stretch + down).floor_mod(cell_count)
+}
+
+pub fn Bench.choose_bath(edit self, steps: i8) {
+  @draft.bath = (@draft.bath + steps).floor_mod(@draft.recipe.baths.size)
+}
+
+pub fn Bench.apply(edit self, change: Edit) {
+  var recipe = @draft.recipe, at = @draft.bath
+  is_bound = @draft.current().bindings[@stretch][@bundle]
+  match change {
+    :toggle_binding => recipe.baths[at].bindings[@stretch][@bundle] = not is_bound
+    :carry(across, down) => {
+      @move_cursor(across, down)
+      recipe.baths[at].bindings[@stretch][@bundle] = is_bound
+    }
+    :invert_bindings => for edit row in recipe.baths[at].bindings {
+      for edit cell in row { cell = not cell }
+    }
+    :clear_bindings => recipe.baths[at].bindings = no_bindings
+    :change_dye(steps) => recipe.baths[at].dye = recipe.baths[at].dye.rotated(steps)
+    :add_bath => {
+      // Bindings stay on from one bath to the next, until they're untied.
+      recipe.baths.insert(at + 1, Bath { ..@draft.current(), dye: @draft.current().dye.rotated(1) })
+      at += 1
+    }
+    :remove_bath => if recipe.baths.size > 1 {
+      _ = recipe.baths.remove(at)
+      at = min(at, recipe.baths.size - 1)
+    }
+    :move_bath(steps) => if 0 <= at + steps < recipe.baths.size {
+      recipe.baths.swap(at, at + steps)
+      at += steps
+    }
+    :fold_across => recipe.across = recipe.across.next()
+    :fold_along => recipe.along = recipe.along.next()
+    :start_from(other) => (recipe, at) = (other, 0)
+  }
+
+  if recipe != @draft.recipe { @history.push(Frozen.of(@draft)) }
+  @draft = Draft { recipe, bath: at }
+}
+
+// Returns false if there's nothing to undo.
+pub fn Bench.undo(edit self) -> Bool {
+  @draft = (@history.pop() else return false).into_owned()
+  true
+}
