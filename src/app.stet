@@ -1,8 +1,14 @@
 // The whole workshop's state. This module knows nothing about the screen.
+import ./bench { Bench }
 import ./cloth { margin }
 import ./loom { Loom }
 import ./patterns { Pattern }
 import ./tension { Weight, weight_count }
+
+pub table Room | title: Str {
+  loom         | "Loom"
+  bench        | "Dye bench"
+}
 
 pub table Pace | pick_time: Duration {
   slow         | 1s
@@ -14,11 +20,20 @@ pub table Pace | pick_time: Duration {
 // The loom has already been running for this many picks, so there's cloth to see from the start.
 const head_start = margin + 30
 
-// `weight` is the one that the keys adjust.
-pub data App { loom: Loom, pace: Pace = :steady, weight: Weight = 0 }
+const first_pattern = Pattern.lozenges
+
+pub data App {
+  room: Room = :loom,
+  loom: Loom,
+  pace: Pace = :steady,
+  weight: Weight = 0,  // the one that the keys adjust
+  bench: Bench,
+  pattern: Pattern = first_pattern,  // the page that the pattern book is open at
+  notice: Text = "",
+}
 
 pub fn App.new(seed: u64) -> App {
-  var app = App { loom: Loom(Pattern.lozenges.recipe(), seed) }
+  var app = App { loom: Loom(first_pattern.recipe(), seed), bench: Bench(first_pattern.recipe()) }
   for _ in 0..head_start { app.weave() }
   app
 }
@@ -29,4 +44,23 @@ pub fn App.move_weight(edit self, steps: i8) { @weight = (@weight + steps).floor
 
 pub fn App.change_pace(edit self, steps: i8) {
   if Pace.all.get(Int(@pace) + steps) is some(pace) { @pace = pace }
+}
+
+pub fn App.change_room(edit self, steps: i8) {
+  @room = Room.all[(Int(@room) + steps).floor_mod(Room.all.size)]
+}
+
+pub fn App.undo(edit self) {
+  if not @bench.undo() { @notice = "There's nothing to undo." }
+}
+
+pub fn App.next_pattern(edit self) {
+  @pattern = @pattern.next()
+  @bench.apply(:start_from(@pattern.recipe()))
+  @notice = "From the pattern book: {@pattern.name}. Press u to go back."
+}
+
+pub fn App.send_draft(edit self) {
+  @loom.send(@bench.draft.recipe)
+  @notice = "Dyed and sent. It's number {@loom.waiting.size} in line, and + hurries the loom."
 }

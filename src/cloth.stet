@@ -9,7 +9,7 @@ import ./recipe { Recipe }
 import ./warp { Thread, Warp, segment_count, thread_count }
 
 pub const steps_per_pick = 16
-const picks_per_segment = 2
+pub const picks_per_segment = 2
 const steps_per_segment = steps_per_pick * picks_per_segment
 
 // Each thread has this many picks of plain cotton at both ends. That's as far as it can shift, so

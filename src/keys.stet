@@ -5,18 +5,27 @@ import ./picture { muted }
 
 pub fn is_typed(char: Char) -> Bool { ui.is_pressed(:char(char)) }
 
-table Direction | arrow: Key | letter: Char | step_x: i8 | step_y: i8 {
-  left          | :left      | 'h'          | -1         | 0
-  right         | :right     | 'l'          | 1          | 0
-  up            | :up        | 'k'          | 0          | -1
-  down          | :down      | 'j'          | 0          | 1
+table Direction | arrow: Key | letter: Char | capital: Char | step: (i8, i8) {
+  left          | :left      | 'h'          | 'H'           | (-1, 0)
+  right         | :right     | 'l'          | 'L'           | (1, 0)
+  up            | :up        | 'k'          | 'K'           | (0, -1)
+  down          | :down      | 'j'          | 'J'           | (0, 1)
 }
 
 // Returns the step across and the step down, when an arrow or one of h, j, k and l is pressed.
 pub fn pressed_step() -> (i8, i8)? {
   for direction in Direction.all {
-    if ui.is_pressed(direction.arrow) or is_typed(direction.letter) {
-      return (direction.step_x, direction.step_y)
+    if ui.is_pressed(direction.arrow) or is_typed(direction.letter) { return direction.step }
+  }
+
+  none
+}
+
+// The same, with Shift held.
+pub fn pressed_shifted_step() -> (i8, i8)? {
+  for direction in Direction.all {
+    if ui.is_pressed(direction.arrow, mods: :shift) or is_typed(direction.capital) {
+      return direction.step
     }
   }
 

@@ -5,7 +5,7 @@ import ./app { App }
 import ./cloth { Row, pick_count }
 import ./keys { is_typed, pressed_step, show_hints }
 import ./loom { Loom }
-import ./picture { Ink, muted, on_screen, put_cloth, strong, wood }
+import ./picture { Ink, muted, on_screen, put_cloth, side_width, strong, swatch, wood }
 import ./recipe { Recipe }
 import ./tension { Weight, threads_per_weight, weight_count }
 import ./warp { thread_count }
@@ -18,16 +18,11 @@ const weight_rows = 4
 
 pub fn show(edit app: App, ink: Ink) {
   ui.row(height: :fill, gap: 2, () => {
-    ui.column(width: :fixed(26), () => show_progress(app))
+    ui.column(width: :fixed(side_width), () => show_progress(app))
     show_loom(app.loom, app.weight, ink)
   })
 
-  show_hints([
-    ("←→ 1-8", "choose a weight"),
-    ("↑", "add a stone"),
-    ("↓", "take one off"),
-    ("- +", "pace"),
-  ])
+  show_hints([("←→ 1-8", "choose a weight"), ("↑", "add a stone"), ("↓", "take one off")])
   handle_keys(edit app)
 }
 
@@ -40,9 +35,6 @@ fn handle_keys(edit app: App) {
   for weight in 0..weight_count {
     if is_typed(Char('1' + u8(weight))) { app.weight = weight }
   }
-
-  if is_typed('+') or is_typed('=') { app.change_pace(1) }
-  if is_typed('-') { app.change_pace(-1) }
 }
 
 fn show_progress(app: App) {
@@ -50,7 +42,6 @@ fn show_progress(app: App) {
   ui.label("On the loom", style: strong)
   show_dyes(cloth.recipe)
   ui.progress_bar(cloth.picks.size, pick_count, style: wood)
-  ui.label("pick {cloth.picks.size} of {pick_count}, {app.pace.name}", style: muted)
   ui.label("")
 
   ui.label("Weight {app.weight + 1}", style: strong)
@@ -65,7 +56,7 @@ fn show_progress(app: App) {
 fn show_dyes(recipe: Recipe) {
   var runs = List<Run>()
   for bath in recipe.baths {
-    runs.push(Run { text: "●", style: Style { color: on_screen(bath.dye.color) } })
+    runs.push(swatch(bath.dye))
     runs.push(Run { text: "{bath.dye.name} " })
   }
 
@@ -127,11 +118,23 @@ table strain_color(stones_out: Int) -> tui.Color {
   else  => :red
 }
 
+fn strain_style(excess: Int) -> Style {
+  Style { color: strain_color(excess.abs()), dim: excess == 0 }
+}
+
+// Returns one character that says which way a weight has to go.
+pub fn strain_mark(excess: Int) -> Run {
+  Run {
+    text: if excess < 0 { "↑" } else if excess > 0 { "↓" } else { "·" },
+    style: strain_style(excess),
+  }
+}
+
 fn put_weight(edit frame: Frame, loom: Loom, weight: Weight, is_selected: Bool) {
   left = 1 + weight * threads_per_weight
   top = frame.rows - weight_rows
   excess = loom.tension.excess(weight)
-  strain = Style { color: strain_color(excess.abs()), dim: excess == 0 }
+  strain = strain_style(excess)
   cords = if excess < 0 { "╰╮()╭╯" } else if excess > 0 { "╚═╗╔═╝" } else { "╰─╮╭─╯" }
   stone = Style { color: if is_selected { :yellow } else { :usual }, dim: not is_selected }
 

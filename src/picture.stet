@@ -1,8 +1,8 @@
 // Draws cloth on a terminal, with a column for each thread and two picks in each row of text.
 import colors { ColorSupport }
-import extra/tui { Frame, Style }
+import extra/tui { Frame, Run, Style }
 import ./cloth { Row }
-import ./dye { Color, rgb }
+import ./dye { Color, Dye, rgb }
 
 // With few colors or none, a dye is shown only by how dark it is.
 pub type Ink = color | shades
@@ -16,11 +16,18 @@ pub fn ink_for(support: ColorSupport) -> Ink {
 
 const black = rgb(0, 0, 0)
 
+// The width of the column that each room has to the left of its cloth.
+pub const side_width = 26
+
 pub const wood = Style { color: :rgb(190, 140, 84) }
 pub const muted = Style { dim: true }
 pub const strong = Style { bold: true }
 
 pub fn on_screen(color: Color) -> tui.Color { :rgb(color.red, color.green, color.blue) }
+
+pub fn swatch(dye: Dye) -> Run {
+  Run { text: "●", style: Style { color: on_screen(dye.color) } }
+}
 
 // Returns from 0 for black to 255 for white.
 pub fn lightness(color: Color) -> Int {

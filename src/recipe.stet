@@ -9,6 +9,8 @@ pub const no_bindings: Bindings = [[false; cell_count]; cell_count]
 
 pub data Bath { dye: Dye, bindings: Bindings }
 
+pub fn Bath.bound_count(self) -> Int { @bindings.sum(row => row.count(is_bound => is_bound)) }
+
 pub data Recipe { across: Fold, along: Fold, baths: List<Bath> }
   where not baths.is_empty(), "a recipe needs a bath"
 

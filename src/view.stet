@@ -1,13 +1,66 @@
 // What the screen shows, and the keys that work everywhere.
 import extra/term_ui as ui
-import ./app { App }
-import ./keys { is_typed }
+import extra/tui { Run, Style }
+import ./app { App, Room }
+import ./bench_view
+import ./cloth { pick_count }
+import ./keys { is_typed, show_hints }
 import ./loom_view
-import ./picture { Ink }
+import ./picture { Ink, muted }
+import ./tension { weight_count }
+
+const notice_time = 5s
 
 // This runs again after every key or timer, so the state may change only inside a handler.
 pub fn show(edit app: App, ink: Ink) {
   if ui.every("weave", app.pace.pick_time) { app.weave() }
-  ui.column(height: :fill, padding: (1, 0), () => loom_view.show(edit app, ink))
+  ui.column(height: :fill, padding: (1, 0), () => {
+    show_header(app)
+    match app.room {
+      :loom => loom_view.show(edit app, ink)
+      :bench => bench_view.show(edit app, ink)
+    }
+
+    show_footer(edit app)
+  })
+
+  if ui.is_pressed(:tab) { app.change_room(1) }
+  if ui.is_pressed(:tab, mods: :shift) { app.change_room(-1) }
+  if is_typed('+') or is_typed('=') { app.change_pace(1) }
+  if is_typed('-') { app.change_pace(-1) }
   if is_typed('q') { ui.quit() }
+}
+
+// The loom keeps working while it's out of sight, so every room shows how it's doing.
+fn show_header(app: App) {
+  var runs = List<Run>()
+  for room in Room.all {
+    runs.push(Run {
+      text: " {room.title} ",
+      style: if room == app.room { Style { reverse: true } } else { muted },
+    })
+  }
+
+  runs.push(Run { text: "    tension ", style: muted })
+  for weight in 0..weight_count {
+    runs.push(loom_view.strain_mark(app.loom.tension.excess(weight)))
+  }
+
+  runs.push(Run {
+    text: "  pick {app.loom.cloth.picks.size} of {pick_count}, {app.pace.name}",
+    style: muted,
+  })
+
+  ui.styled_text(runs, wraps: false)
+}
+
+fn show_footer(edit app: App) {
+  if app.notice.is_empty() {
+    return show_hints([("Tab", "next room"), ("- +", "pace"), ("q", "quit")])
+  }
+
+  ui.text(app.notice, style: Style { color: :cyan })
+
+  // The timer is named after the notice, so a new notice gets its full time.
+  if ui.after(app.notice, notice_time) { app.notice.clear() }
 }

@@ -44,3 +44,33 @@ test "the arrows and digits choose a weight and change its stones" {
   expect player.app.loom.tension.loads == [5, 5, 4, 5, 5, 5, 5, 7]
   expect player.press("8").contains("Tight. Take off 2 stones.")
 }
+
+test "bindings are tied with Space, and dragged with Shift" {
+  var player = Player()
+  screen = player.press("\tpppp l \x1b[1;2BL")
+  expect screen.contains("│╪╪╪╪││││") and screen.contains("│││╪╪╪╪││")
+  expect screen.contains("1. indigo    4 tied")
+}
+
+test "the chosen bath stays in sight in a long sequence" {
+  var player = Player()
+  screen = player.press("\t" + "a".repeat(20) + "[")
+  expect screen.contains("bath 20 of 23") and screen.contains("▸ ● 20. ")
+}
+
+test "what was sent is woven as it was, whatever happens at the bench afterward" {
+  var player = Player()
+  _ = player.press("\tpfd")
+  sent = player.app.bench.draft.recipe
+  expect player.press("\r").contains("number 1 in line")
+  _ = player.press("icax")
+  player.wait_for_picks(pick_count)
+  expect player.app.loom.cloth.recipe == sent and player.app.bench.draft.recipe != sent
+}
+
+test "a notice gives way to the keys again" {
+  var player = Player()
+  expect player.press("\tu").contains("There's nothing to undo.")
+  player.wait_for_picks(13)
+  expect player.screen().contains("q quit")
+}

@@ -1,0 +1,148 @@
+// The dye bench's room: the tying frame and the baths, beside the warp that they would make.
+import extra/term_ui as ui
+import extra/tui { Frame, Style }
+import ./app { App }
+import ./bench { Bench, Edit }
+import ./cloth { Cloth, margin, pick_count, picks_per_segment }
+import ./dye { rgb }
+import ./fold { Cell, cell_count }
+import ./keys { is_typed, pressed_shifted_step, pressed_step, show_hints }
+import ./loom_view { loom_width, show_loom }
+import ./picture { Ink, lightness, on_screen, put_cloth, shade, side_width, swatch, wood }
+import ./recipe { color_after }
+import ./warp { segment_count, thread_count }
+
+const edit_keys: List<(Char, Edit)> = [
+  (' ', :toggle_binding),
+  ('i', :invert_bindings),
+  ('c', :clear_bindings),
+  ('d', :change_dye(1)),
+  ('D', :change_dye(-1)),
+  ('a', :add_bath),
+  ('x', :remove_bath),
+  ('<', :move_bath(-1)),
+  ('>', :move_bath(1)),
+  ('f', :fold_across),
+  ('g', :fold_along),
+]
+
+pub fn show(edit app: App, ink: Ink) {
+  ui.with_size((columns, _) => ui.row(height: :fill, gap: 2, () => {
+    ui.column(width: :fixed(side_width), () => {
+      show_frame(app.bench, ink)
+      show_hints([("f", "across: {app.bench.draft.recipe.across.title}")])
+      show_hints([("g", "along:  {app.bench.draft.recipe.along.title}")])
+      show_baths(app.bench)
+    })
+
+    show_preview(app.bench, ink)
+    if columns >= side_width + 2 * (loom_width + 2) { show_loom(app.loom, none, ink) }
+  }))
+
+  show_hints([
+    ("Space", "tie"),
+    ("Shift-arrow", "drag"),
+    ("d", "dye"),
+    ("a", "add bath"),
+    ("p", "pattern"),
+    ("u", "undo"),
+    ("Enter", "weave"),
+  ])
+  handle_keys(edit app)
+}
+
+fn handle_keys(edit app: App) {
+  if pressed_step() is some((across, down)) { app.bench.move_cursor(across, down) }
+  if pressed_shifted_step() is some((across, down)) { app.bench.apply(:carry(across, down)) }
+  for (key, change) in edit_keys {
+    if is_typed(key) { app.bench.apply(change) }
+  }
+
+  if is_typed('[') { app.bench.choose_bath(-1) }
+  if is_typed(']') { app.bench.choose_bath(1) }
+  if is_typed('u') { app.undo() }
+  if is_typed('p') { app.next_pattern() }
+  if ui.is_pressed(:enter) { app.send_draft() }
+}
+
+fn show_frame(bench: Bench, ink: Ink) {
+  title = "Tied for {bench.draft.current().dye.name}"
+  ui.panel(
+    title,
+    height: :fixed(cell_count + 2),
+    border_style: wood,
+    () => ui.canvas((edit frame) => {
+      for stretch in 0..cell_count {
+        for bundle in 0..cell_count { put_cell(edit frame, bench, bundle, stretch, ink) }
+      }
+    }),
+  )
+}
+
+// A cell has the color that it will have when it comes out of the chosen bath.
+fn put_cell(edit frame: Frame, bench: Bench, bundle: Cell, stretch: Cell, ink: Ink) {
+  draft = bench.draft
+  color = color_after(draft.recipe.baths[..draft.bath + 1], bundle, stretch)
+  is_bound = draft.current().bindings[stretch][bundle]
+  is_cursor = bundle == bench.bundle and stretch == bench.stretch
+  contrast = if lightness(color) > 128 { rgb(0, 0, 0) } else { rgb(255, 255, 255) }
+  style = match ink {
+    :shades => Style { reverse: is_cursor, dim: not is_bound and not is_cursor }
+    :color if is_cursor => Style {
+      color: on_screen(color),
+      background: on_screen(contrast),
+      bold: true,
+    }
+    :color => Style {
+      color: on_screen(color.blend(contrast, if is_bound { 60 } else { 15 })),
+      background: on_screen(color),
+    }
+  }
+
+  frame.put(2 * bundle, stretch, if is_bound { "╪╪" } else { "││" }, style)
+}
+
+fn show_baths(bench: Bench) {
+  baths = bench.draft.recipe.baths
+  show_hints([("[ ]", "bath {bench.draft.bath + 1} of {baths.size}")])
+  ui.canvas((edit frame) => {
+    first = max(bench.draft.bath + 1 - frame.rows, 0)
+    for row, bath in baths[first..].first_items(frame.rows) {
+      is_chosen = first + row == bench.draft.bath
+      label = "{first + row + 1}. {bath.dye.name.pad_end(10)}{bath.bound_count()} tied"
+      frame.put(0, row, if is_chosen { "▸" } else { " " }, Style { color: :yellow })
+      frame.put_row(2, row, [
+        swatch(bath.dye),
+        tui.Run { text: " {label}", style: Style { bold: is_chosen } },
+      ])
+    }
+  })
+}
+
+// Marks on the edges point at every place that the cursor's cell unfolds to.
+fn show_preview(bench: Bench, ink: Ink) {
+  recipe = bench.draft.recipe
+  ui.canvas(width: :fixed(loom_width), (edit frame) => {
+    if frame.rows < 2 { return }
+    segments =
+      List.filled_by(segment_count, segment => recipe.along.locate(segment).0 == bench.stretch)
+    focus = segments.find(true) else panic("every stretch unfolds to some segment")
+
+    // A row of text is one segment long. The view slides to keep the cursor's first one in sight.
+    count = min(frame.rows - 1, segment_count)
+    first = (focus - count / 2).clamp(0, segment_count - count)
+    rows = Cloth(recipe)
+      .rows()[margin + first * picks_per_segment..]
+      .first_items(count * picks_per_segment)
+    put_cloth(edit frame, 1, 1, rows, ink)
+
+    mark = Style { color: :yellow }
+    for column in 0..thread_count {
+      if recipe.across.locate(column).0 == bench.bundle { frame.put(1 + column, 0, "▾", mark) }
+    }
+
+    for row in 0..count {
+      if segments[first + row] { frame.put(0, 1 + row, "▸", mark) }
+    }
+  })
+}
