@@ -3,11 +3,13 @@ import ./bench { Bench }
 import ./cloth { margin }
 import ./loom { Loom }
 import ./patterns { Pattern }
+import ./shelf { Shelf }
 import ./tension { Weight, weight_count }
 
 pub table Room | title: Str {
   loom         | "Loom"
   bench        | "Dye bench"
+  shelf        | "Shelf"
 }
 
 pub table Pace | pick_time: Duration {
@@ -22,6 +24,10 @@ const head_start = margin + 30
 
 const first_pattern = Pattern.lozenges
 
+// A length on the shelf is unrolled from its top to its bottom in this many moves.
+pub const max_unrolled = 6
+type Unrolled = Int where 0 <= it <= max_unrolled
+
 pub data App {
   room: Room = :loom,
   loom: Loom,
@@ -29,6 +35,8 @@ pub data App {
   weight: Weight = 0,  // the one that the keys adjust
   bench: Bench,
   pattern: Pattern = first_pattern,  // the page that the pattern book is open at
+  shelf: Shelf = Shelf(),
+  unrolled: Unrolled = 0,
   notice: Text = "",
 }
 
@@ -38,7 +46,12 @@ pub fn App.new(seed: u64) -> App {
   app
 }
 
-pub fn App.weave(edit self) { _ = @loom.advance() }
+pub fn App.weave(edit self) {
+  @shelf.add(@loom.advance() else return)
+
+  // Someone who's looking through the shelf keeps their place.
+  if @room is not :shelf { @shelf.select(@shelf.lengths.size - 1) }
+}
 
 pub fn App.move_weight(edit self, steps: i8) { @weight = (@weight + steps).floor_mod(weight_count) }
 
@@ -63,4 +76,15 @@ pub fn App.next_pattern(edit self) {
 pub fn App.send_draft(edit self) {
   @loom.send(@bench.draft.recipe)
   @notice = "Dyed and sent. It's number {@loom.waiting.size} in line, and + hurries the loom."
+}
+
+pub fn App.unroll(edit self, steps: i8) {
+  if Unrolled.of(@unrolled + steps) is some(unrolled) { @unrolled = unrolled }
+}
+
+pub fn App.reuse_recipe(edit self) {
+  length = @shelf.current() else return
+  @bench.apply(:start_from(length.cloth.recipe))
+  @room = :bench
+  @notice = "That length's recipe is on the bench. Press u to go back."
 }

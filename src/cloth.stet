@@ -113,3 +113,16 @@ pub fn Cloth.rows(self) -> List<Row> {
     row
   })
 }
+
+// Returns a word for how far the threads strayed, on the whole.
+pub fn Cloth.character(self) -> Str {
+  strayed = @picks.sum(shifts => shifts.sum(shift => Int(shift).abs()))
+  character_for(strayed / (pick_count * thread_count))
+}
+
+table character_for(average_shift: Int) -> Str {
+  0..=8   => "crisp"
+  9..=16  => "feathered"
+  17..=28 => "misty"
+  else    => "wild"
+}

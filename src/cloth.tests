@@ -68,3 +68,5 @@ test "however a thread is pulled, its colors all show, in order" (first: Shift, 
 
   expect reached >= segment_count
 }
+
+expect woven([3, -3], 9).character() == "crisp" and woven([60, -60], 54).character() == "wild"

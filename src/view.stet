@@ -7,6 +7,7 @@ import ./cloth { pick_count }
 import ./keys { is_typed, show_hints }
 import ./loom_view
 import ./picture { Ink, muted }
+import ./shelf_view
 import ./tension { weight_count }
 
 const notice_time = 5s
@@ -19,6 +20,7 @@ pub fn show(edit app: App, ink: Ink) {
     match app.room {
       :loom => loom_view.show(edit app, ink)
       :bench => bench_view.show(edit app, ink)
+      :shelf => shelf_view.show(edit app, ink)
     }
 
     show_footer(edit app)

@@ -1,6 +1,7 @@
 // A Session runs the view with no terminal.
 
 const up = "\x1b[A"
+const back_tab = "\x1b[Z"
 const left = "\x1b[D"
 
 type Player { app: App, session: ui.Session }
@@ -73,4 +74,28 @@ test "a notice gives way to the keys again" {
   expect player.press("\tu").contains("There's nothing to undo.")
   player.wait_for_picks(13)
   expect player.screen().contains("q quit")
+}
+
+test "finished lengths go to the shelf, and don't disturb someone who's looking through it" {
+  var player = Player()
+  expect player.press("\tp\r\t").contains("Nothing has come off the loom yet.")
+  player.wait_for_picks(2 * pick_count)
+  expect player.screen().contains("madder") and player.app.shelf.lengths.size == 2
+  expect player.press("j").contains("cochineal") and player.press(up).contains("madder")
+}
+
+test "a length's recipe goes back to the bench" {
+  var player = Player()
+  player.wait_for_picks(pick_count)
+  expect player.press("\tpppp\t\r").contains("bath 1 of 3")
+  expect player.app.bench.draft.recipe == player.app.shelf.lengths[0].cloth.recipe
+}
+
+test "a length unrolls from one plain margin to the other" {
+  var player = Player()
+  player.wait_for_picks(pick_count)
+  plain = "█".repeat(48)
+  top = player.press(back_tab).lines().map(line => line.contains(plain))
+  bottom = player.press("l".repeat(9)).lines().map(line => line.contains(plain))
+  expect top[1] and not top[21] and bottom[21] and not bottom[1]
 }
