@@ -3,6 +3,7 @@
 // Distances along a thread are in steps, which are much finer than a pick. That's what makes the
 // pattern's edges soft.
 import arrays
+import json { Json }
 import ./dye { Color, undyed }
 import ./fold { Place }
 import ./recipe { Recipe }
@@ -33,6 +34,8 @@ pub type Cloth { pub readonly recipe: Recipe, pub readonly picks: List<Shifts> }
       -max_creep <= Int(@picks[pick][column]) - Int(@picks[pick - 1][column]) <= max_creep
     }
   }
+
+pub Cloth is Json { is_saved = true }
 
 // Returns a warp that's dyed by this recipe, with nothing woven yet.
 pub fn Cloth.new(take recipe: Recipe) -> Cloth { Cloth { recipe, picks: [] } }

@@ -1,0 +1,71 @@
+// Saves lengths in a folder, each as a JSON file of its own that also holds its recipe.
+import io
+import json
+import ./cloth { Cloth }
+
+const extension = ".json"
+
+// `name` is the file's name without its extension.
+pub data SavedLength { name: Text, cloth: Cloth }
+
+// `problems` has a message for each file that couldn't be read as a length.
+pub data Contents { lengths: List<SavedLength> = [], problems: List<Text> = [] }
+
+type Unfinished {}
+
+fn encode(cloth: Cloth) -> Text {
+  claim json.try_decode<Cloth>(result) == cloth
+
+  json.encode(cloth)
+}
+
+// Saves a length under the first name that's free, and returns that name.
+pub fn save(folder: Path, cloth: Cloth) -> Text {
+  // Nothing that's already there is replaced or removed.
+  claim never uses files except [files.read, io.make_folders, io.save_new]
+
+  io.make_folders(folder)
+  taken = Set.of(io.list_names(folder))
+  contents = encode(cloth)
+  var number = 0
+  loop {
+    number += 1
+    name = "length-{number.zero_pad(3)}"
+    file = name + extension
+    if taken.has(file) { continue }
+
+    // Another run may have taken the name since the folder was listed.
+    io.save_new("{folder}/{file}", contents) catch io.Error { reason: :exists, .. } { continue }
+    return name
+  }
+}
+
+// A folder that doesn't exist yet is empty. This fails if the folder can't be listed.
+pub fn load(folder: Path) -> Contents {
+  files = io.list_names(folder) catch io.Error { reason: :missing, .. } { return Contents {} }
+  var contents = Contents {}
+
+  // Shorter names come first, which puts length-999 before length-1000.
+  for file in files.sorted_by(file => file.size) {
+    name = file.strip_suffix(extension) else continue
+    cloth = read_length("{folder}/{file}") catch e {
+      contents.problems.push(match e {
+        io.Error(problem) => "{problem}"
+        json.Error(problem) => "{file}: {problem}"
+        Unfinished(_) => "{file}: part of the cloth is missing"
+      })
+
+      continue
+    }
+
+    contents.lengths.push(SavedLength { name, cloth })
+  }
+
+  contents
+}
+
+fn read_length(path: Path) -> Cloth {
+  cloth = json.decode_saved<Cloth>(io.read(path))
+  if not cloth.is_finished() { fail Unfinished {} }
+  cloth
+}
