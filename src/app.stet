@@ -4,6 +4,7 @@ import ./cloth { margin }
 import ./loom { Loom }
 import ./patterns { Pattern }
 import ./shelf { Shelf }
+import ./storage
 import ./tension { Weight, weight_count }
 
 pub table Room | title: Str {
@@ -35,19 +36,32 @@ pub data App {
   weight: Weight = 0,  // the one that the keys adjust
   bench: Bench,
   pattern: Pattern = first_pattern,  // the page that the pattern book is open at
-  shelf: Shelf = Shelf(),
+  shelf: Shelf,
   unrolled: Unrolled = 0,
   notice: Text = "",
+  is_confirming_quit: Bool = false,
 }
 
-pub fn App.new(seed: u64) -> App {
-  var app = App { loom: Loom(first_pattern.recipe(), seed), bench: Bench(first_pattern.recipe()) }
+pub fn App.new(seed: u64, saved: storage.Contents) -> App {
+  var app = App {
+    loom: Loom(first_pattern.recipe(), seed),
+    bench: Bench(first_pattern.recipe()),
+    shelf: Shelf(saved.lengths),
+  }
+
   for _ in 0..head_start { app.weave() }
+  if saved.problems.first() is some(problem) {
+    app.notice = "Left {saved.problems.size.with_noun("file", "files")} off the shelf. {problem}"
+  }
+
   app
 }
 
 pub fn App.weave(edit self) {
   @shelf.add(@loom.advance() else return)
+  if @notice.is_empty() {
+    @notice = "A length has come off the loom and onto the shelf, where s saves it."
+  }
 
   // Someone who's looking through the shelf keeps their place.
   if @room is not :shelf { @shelf.select(@shelf.lengths.size - 1) }
@@ -87,4 +101,39 @@ pub fn App.reuse_recipe(edit self) {
   @bench.apply(:start_from(length.cloth.recipe))
   @room = :bench
   @notice = "That length's recipe is on the bench. Press u to go back."
+}
+
+// At the shelf this saves the chosen length, and anywhere else the one that was finished last.
+pub fn App.save(edit self, folder: Path) {
+  is_at_shelf = @room is :shelf and not @shelf.lengths.is_empty()
+  if not is_at_shelf and @loom.previous is none {
+    @notice = "A length can be saved once it comes off the loom."
+    return
+  }
+
+  index = if is_at_shelf { @shelf.selected } else { @shelf.lengths.size - 1 }
+  name = @shelf.save(index, folder) catch e {
+    @notice = "Not saved: {e}"
+    return
+  }
+
+  @notice = "Saved as {name}, with its recipe."
+}
+
+// Returns a line for each kind of work that quitting would lose.
+pub fn App.unsaved_work(self) -> List<Text> {
+  var work = List<Text>()
+  unsaved = @shelf.unsaved_count()
+  if unsaved > 0 {
+    work.push("{unsaved.with_noun("unsaved length", "unsaved lengths")} on the shelf")
+  }
+
+  // The book's first pattern is there at every start, and a shelved recipe is covered above.
+  is_new = (@loom.waiting + [@loom.cloth.recipe, @bench.draft.recipe]).any(recipe => {
+    recipe != first_pattern.recipe()
+      and not @shelf.lengths.any(length => length.cloth.recipe == recipe)
+  })
+
+  if is_new { work.push("a recipe that hasn't been woven yet") }
+  work
 }

@@ -1,9 +1,10 @@
 // These tests run the real main on a fake terminal. Time is simulated, so waiting takes no time.
 import sockets { FakeSignals }
-import system { FakeEnv, FakeLog, FakeStdin, FakeStdout }
+import system { FakeDisk, FakeEnv, FakeLog, FakeStdin, FakeStdout }
 import unix { FakeTerminal }
 
 with Env = FakeEnv.new(),
+  Fs, Disk, FileInfo, FileControl = FakeDisk.new(),
   Log = FakeLog.new(),
   Signals = FakeSignals.new(),
   Stdin = FakeStdin { input: [], stays_open: true },
@@ -35,4 +36,29 @@ test "the terminal is put back after SIGTERM" {
 test "it says so if there's no terminal" {
   Terminal.attached = false
   expect main() == 1 and Log.lines.any(line => line.contains("can't use the terminal"))
+}
+
+test "a saved length is on the shelf at the next start" {
+  run_as_written()
+  Env.arguments = ["scarves"]
+  Stdin.after(40s, "sq")
+  expect main() == 0 and Fs.files.keys() == ["scarves/length-001.json"]
+
+  Stdout.out.clear()
+  Stdin.after(1s, "\t\t")
+  Stdin.after(2s, "q")
+  expect main() == 0 and Stdout.out.contains("length-001")
+}
+
+test "a damaged file is reported, and doesn't stop the program" {
+  run_as_written()
+  Fs.files["cloth/torn.json"] = copy "[".bytes
+  Stdin.after(1s, "q")
+  expect main() == 0 and Stdout.out.contains("Left 1 file off the shelf. torn.json")
+}
+
+test "it says so if the folder isn't one" {
+  run_as_written()
+  Fs.files["cloth"] = []
+  expect main() == 1 and Log.lines.any(line => line.contains("can't read the saved lengths"))
 }

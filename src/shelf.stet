@@ -1,12 +1,17 @@
 // The shelf, which has every length that has come off the loom, the oldest first.
 import ./cloth { Cloth }
+import ./storage
 
-pub data Length { cloth: Frozen<Cloth> }
+// `saved_as` is the name of its file, once it has one.
+pub data Length { cloth: Frozen<Cloth>, saved_as: Text? = none }
 
 pub type Shelf { pub readonly lengths: List<Length> = [], pub readonly selected: Size = 0 }
   claim @selected < @lengths.size or @selected == 0
 
-pub fn Shelf.new() -> Shelf { Shelf {} }
+pub fn Shelf.new(saved: [storage.SavedLength]) -> Shelf {
+  lengths = saved.map(length => Length { cloth: Frozen.of(length.cloth), saved_as: length.name })
+  Shelf { lengths, selected: max(lengths.size - 1, 0) }
+}
 
 pub fn Shelf.add(edit self, take cloth: Cloth) { @lengths.push(Length { cloth: Frozen.of(cloth) }) }
 
@@ -17,3 +22,15 @@ pub fn Shelf.select(edit self, index: Int) {
 
 // Returns none if the shelf is empty.
 pub fn Shelf.current(self) -> read Length? { @lengths.get(@selected) }
+
+// Saves a length unless it's saved already, and returns its name.
+pub fn Shelf.save(edit self, index: Size, folder: Path) -> Text {
+  require index < @lengths.size
+
+  edit length = @lengths[index]
+  name = length.saved_as else storage.save(folder, length.cloth)
+  length.saved_as = name
+  name
+}
+
+pub fn Shelf.unsaved_count(self) -> Int { @lengths.count(length => length.saved_as is none) }

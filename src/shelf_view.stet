@@ -41,7 +41,9 @@ fn handle_keys(edit app: App) {
 fn show_list(edit app: App) {
   lengths = app.shelf.lengths
   selected = ui.list("lengths", lengths.size, app.shelf.selected, takes_focus: false, index => {
-    ui.label("{index + 1}. {lengths[index].cloth.character()}")
+    length = lengths[index]
+    name = length.saved_as else "unsaved {index + 1}"
+    ui.label("{name.pad_end(15)} {length.cloth.character()}")
   })
 
   app.shelf.select(selected)

@@ -13,7 +13,7 @@ import ./tension { weight_count }
 const notice_time = 5s
 
 // This runs again after every key or timer, so the state may change only inside a handler.
-pub fn show(edit app: App, ink: Ink) {
+pub fn show(edit app: App, ink: Ink, folder: Path) {
   if ui.every("weave", app.pace.pick_time) { app.weave() }
   ui.column(height: :fill, padding: (1, 0), () => {
     show_header(app)
@@ -30,7 +30,22 @@ pub fn show(edit app: App, ink: Ink) {
   if ui.is_pressed(:tab, mods: :shift) { app.change_room(-1) }
   if is_typed('+') or is_typed('=') { app.change_pace(1) }
   if is_typed('-') { app.change_pace(-1) }
-  if is_typed('q') { ui.quit() }
+  if is_typed('s') { app.save(folder) }
+  if is_typed('q') {
+    if app.unsaved_work().is_empty() { ui.quit() } else { app.is_confirming_quit = true }
+  }
+
+  if app.is_confirming_quit { confirm_quit(edit app) }
+}
+
+fn confirm_quit(edit app: App) {
+  ui.dialog("quit", "Quit, and lose these?", () => {
+    for work in app.unsaved_work() { ui.label("- {work}") }
+    ui.label("")
+    show_hints([("y", "quit"), ("n", "go back")])
+    if is_typed('y') { ui.quit() }
+    if is_typed('n') or ui.is_pressed(:escape) { app.is_confirming_quit = false }
+  })
 }
 
 // The loom keeps working while it's out of sight, so every room shows how it's doing.
@@ -58,7 +73,12 @@ fn show_header(app: App) {
 
 fn show_footer(edit app: App) {
   if app.notice.is_empty() {
-    return show_hints([("Tab", "next room"), ("- +", "pace"), ("q", "quit")])
+    return show_hints([
+      ("Tab", "next room"),
+      ("s", "save a length"),
+      ("- +", "pace"),
+      ("q", "quit"),
+    ])
   }
 
   ui.text(app.notice, style: Style { color: :cyan })

@@ -1,4 +1,8 @@
 // A Session runs the view with no terminal.
+import system { FakeDisk }
+import ./storage
+
+with Fs, Disk, FileInfo, FileControl = FakeDisk.new()
 
 const up = "\x1b[A"
 const back_tab = "\x1b[Z"
@@ -7,14 +11,16 @@ const left = "\x1b[D"
 type Player { app: App, session: ui.Session }
 
 fn Player.new() -> Player {
-  var player = Player { app: App(1), session: ui.Session((80, 24)) }
+  var player = Player { app: App(1, storage.Contents {}), session: ui.Session((80, 24)) }
   _ = player.screen()
   player
 }
 
 fn Player.screen(edit self) -> Text {
   Player { app, session } = edit self
-  session.render((edit provider) => with ui.View = edit provider { show(edit app, :shades) }).text()
+  session
+    .render((edit provider) => with ui.View = edit provider { show(edit app, :shades, "cloth") })
+    .text()
 }
 
 // Returns the screen after these keys.
@@ -98,4 +104,33 @@ test "a length unrolls from one plain margin to the other" {
   top = player.press(back_tab).lines().map(line => line.contains(plain))
   bottom = player.press("l".repeat(9)).lines().map(line => line.contains(plain))
   expect top[1] and not top[21] and bottom[21] and not bottom[1]
+}
+
+test "s saves the newest length, or at the shelf the chosen one, and only once" {
+  var player = Player()
+  expect player.press("s").contains("once it comes off the loom") and Fs.files.is_empty()
+  player.wait_for_picks(2 * pick_count)
+  expect player.press("ss").contains("Saved as length-001")
+  expect player.press("{back_tab}{up}s").contains("Saved as length-002")
+
+  shelved = player.app.shelf.lengths.map(length => length.cloth.value)
+  expect storage.load("cloth").lengths.map(length => length.cloth) == shelved.reversed()
+}
+
+test "a length that couldn't be saved stays on the shelf, to be tried again" {
+  var player = Player()
+  player.wait_for_picks(pick_count)
+  Fs.free_bytes = 0
+  expect player.press("s").contains("Not saved") and player.app.shelf.unsaved_count() == 1
+  Fs.free_bytes = 1_000_000
+  expect player.press("s").contains("Saved as length-001")
+}
+
+test "q asks first only if something would be lost" {
+  var player = Player()
+  expect player.press("\t q").contains("a recipe that hasn't been woven yet")
+  player.wait_for_picks(pick_count)
+  expect player.screen().contains("1 unsaved length on the shelf") and not player.session.has_quit()
+  _ = player.press("nusq")
+  expect player.session.has_quit()
 }
