@@ -29,6 +29,8 @@ const first_pattern = Pattern.lozenges
 pub const max_unrolled = 6
 type Unrolled = Int where 0 <= it <= max_unrolled
 
+pub type Dialog = help | quit
+
 pub data App {
   room: Room = :loom,
   loom: Loom,
@@ -39,7 +41,7 @@ pub data App {
   shelf: Shelf,
   unrolled: Unrolled = 0,
   notice: Text = "",
-  is_confirming_quit: Bool = false,
+  dialog: Dialog? = none,
 }
 
 pub fn App.new(seed: u64, saved: storage.Contents) -> App {
@@ -47,6 +49,7 @@ pub fn App.new(seed: u64, saved: storage.Contents) -> App {
     loom: Loom(first_pattern.recipe(), seed),
     bench: Bench(first_pattern.recipe()),
     shelf: Shelf(saved.lengths),
+    notice: "Keep the weights even with the arrows. Tab goes to the dye bench, and ? helps.",
   }
 
   for _ in 0..head_start { app.weave() }

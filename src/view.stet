@@ -4,17 +4,47 @@ import extra/tui { Run, Style }
 import ./app { App, Room }
 import ./bench_view
 import ./cloth { pick_count }
+import ./help
 import ./keys { is_typed, show_hints }
 import ./loom_view
 import ./picture { Ink, muted }
 import ./shelf_view
 import ./tension { weight_count }
 
-const notice_time = 5s
+const min_columns = 80
+const min_rows = 22
+const notice_time = 6s
 
 // This runs again after every key or timer, so the state may change only inside a handler.
 pub fn show(edit app: App, ink: Ink, folder: Path) {
   if ui.every("weave", app.pace.pick_time) { app.weave() }
+  ui.with_size((columns, rows) => {
+    if columns >= min_columns and rows >= min_rows { return show_room(edit app, ink) }
+
+    // Cloth that was cut off at the edge would seem to have lost some threads.
+    ui.text(
+      "The loom needs a terminal of {min_columns} by {min_rows}, and this is {columns} by {rows}."
+    )
+  })
+
+  if ui.is_pressed(:tab) { app.change_room(1) }
+  if ui.is_pressed(:tab, mods: :shift) { app.change_room(-1) }
+  if is_typed('+') or is_typed('=') { app.change_pace(1) }
+  if is_typed('-') { app.change_pace(-1) }
+  if is_typed('s') { app.save(folder) }
+  if is_typed('?') { app.dialog = :help }
+  if is_typed('q') {
+    if app.unsaved_work().is_empty() { ui.quit() } else { app.dialog = :quit }
+  }
+
+  match app.dialog {
+    some(:help) => if help.show() { app.dialog = none }
+    some(:quit) => confirm_quit(edit app)
+    none => {}
+  }
+}
+
+fn show_room(edit app: App, ink: Ink) {
   ui.column(height: :fill, padding: (1, 0), () => {
     show_header(app)
     match app.room {
@@ -25,17 +55,6 @@ pub fn show(edit app: App, ink: Ink, folder: Path) {
 
     show_footer(edit app)
   })
-
-  if ui.is_pressed(:tab) { app.change_room(1) }
-  if ui.is_pressed(:tab, mods: :shift) { app.change_room(-1) }
-  if is_typed('+') or is_typed('=') { app.change_pace(1) }
-  if is_typed('-') { app.change_pace(-1) }
-  if is_typed('s') { app.save(folder) }
-  if is_typed('q') {
-    if app.unsaved_work().is_empty() { ui.quit() } else { app.is_confirming_quit = true }
-  }
-
-  if app.is_confirming_quit { confirm_quit(edit app) }
 }
 
 fn confirm_quit(edit app: App) {
@@ -44,7 +63,7 @@ fn confirm_quit(edit app: App) {
     ui.label("")
     show_hints([("y", "quit"), ("n", "go back")])
     if is_typed('y') { ui.quit() }
-    if is_typed('n') or ui.is_pressed(:escape) { app.is_confirming_quit = false }
+    if is_typed('n') or ui.is_pressed(:escape) { app.dialog = none }
   })
 }
 
@@ -77,6 +96,7 @@ fn show_footer(edit app: App) {
       ("Tab", "next room"),
       ("s", "save a length"),
       ("- +", "pace"),
+      ("?", "all keys"),
       ("q", "quit"),
     ])
   }

@@ -78,7 +78,7 @@ test "what was sent is woven as it was, whatever happens at the bench afterward"
 test "a notice gives way to the keys again" {
   var player = Player()
   expect player.press("\tu").contains("There's nothing to undo.")
-  player.wait_for_picks(13)
+  player.wait_for_picks(16)
   expect player.screen().contains("q quit")
 }
 
@@ -133,4 +133,46 @@ test "q asks first only if something would be lost" {
   expect player.screen().contains("1 unsaved length on the shelf") and not player.session.has_quit()
   _ = player.press("nusq")
   expect player.session.has_quit()
+}
+
+test "the help fits on the screen, and the loom works on behind it" {
+  var player = Player()
+  screen = player.press("?")
+  expect screen.contains("close this page") and not screen.contains("…")
+  player.wait_for_picks(3)
+  expect player.press("?").contains("pick 39 of 108") and player.app.dialog is none
+}
+
+test "a terminal that's too small for every thread says so" {
+  var player = Player()
+  player.session.resize(each((79, 24), (80, 21)))
+  expect player.screen().contains("needs a terminal of 80 by 22")
+  player.session.resize((80, 22))
+  expect player.screen().contains("╦{"═".repeat(48)}╦")
+}
+
+type Step = press(u8) | wait | resize(u8, u8)
+
+test "any keys at any size leave the loom and the shelf sound" (steps: List<Step>) {
+  var player = Player()
+
+  // The first length is about to come off the loom.
+  for _ in 0..70 { player.app.weave() }
+  for step in steps {
+    match step {
+      :press(choice) => {
+        events = player.session.active_events()
+        player.session.send_event(events[choice % events.size])
+      }
+      :wait => player.wait_for_picks(3)
+      :resize(columns, rows) => player.session.resize((Int(columns), Int(rows) / 3))
+    }
+
+    _ = player.screen()
+    if player.session.has_quit() { break }
+  }
+
+  lengths = player.app.shelf.lengths
+  expect lengths.all(length => length.cloth.is_finished())
+  expect Fs.files.size == lengths.size - player.app.shelf.unsaved_count()
 }

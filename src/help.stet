@@ -1,0 +1,71 @@
+// The page that explains the craft and lists every key.
+import extra/term_ui as ui
+import ./keys { is_typed, show_hints }
+import ./picture { strong }
+
+const introduction = """
+  Tied thread keeps its color, and bare thread takes the bath's dye. Folds
+  repeat and mirror what you tie. On the loom, uneven threads creep.
+  """
+
+// Returns true when the page is closed.
+pub fn show() -> Bool {
+  var is_closed = false
+  ui.dialog("help", "Threads Dyed Before Weaving", width: :fixed(78), () => {
+    ui.text(introduction)
+    heading("Loom")
+    show_hints([
+      ("←→ 1-8", "choose a weight"),
+      ("↑", "add a stone if slack"),
+      ("↓", "take one off if tight"),
+    ])
+
+    heading("Dye bench")
+    show_hints([
+      ("arrows", "move"),
+      ("Space", "tie or untie"),
+      ("Shift-arrow", "drag"),
+      ("i", "invert"),
+      ("c", "untie all"),
+    ])
+    show_hints([
+      ("[ ]", "choose a bath"),
+      ("d D", "change its dye"),
+      ("a", "add"),
+      ("x", "remove"),
+      ("< >", "earlier, later"),
+    ])
+    show_hints([
+      ("f", "fold across"),
+      ("g", "fold along"),
+      ("p", "pattern book, which ends in a blank"),
+    ])
+    show_hints([("u", "undo"), ("Enter", "dye the warp and send it to the loom")])
+
+    heading("Shelf")
+    show_hints([
+      ("↑↓", "choose a length"),
+      ("←→", "unroll it"),
+      ("Enter", "take its recipe to the bench"),
+    ])
+
+    heading("Anywhere")
+    show_hints([
+      ("Tab", "next room"),
+      ("s", "save a length"),
+      ("- +", "the loom's pace"),
+      ("q", "quit"),
+    ])
+    show_hints([("h j k l", "arrows"), ("H J K L", "Shift-arrows"), ("Esc", "close this page")])
+    if ui.is_pressed(:escape) or ui.is_pressed(:enter) or is_typed('?') or is_typed('q') {
+      is_closed = true
+    }
+  })
+
+  is_closed
+}
+
+fn heading(title: Str) {
+  ui.label("")
+  ui.label(title, style: strong)
+}
