@@ -12,6 +12,9 @@ import ./picture { Ink, lightness, on_screen, put_cloth, shade, side_width, swat
 import ./recipe { color_after }
 import ./warp { segment_count, thread_count }
 
+// With this many columns, there's room for the loom beside the preview.
+pub const wide_width = side_width + 2 * (loom_width + 2)
+
 const edit_keys: List<(Char, Edit)> = [
   (' ', :toggle_binding),
   ('i', :invert_bindings),
@@ -36,7 +39,7 @@ pub fn show(edit app: App, ink: Ink) {
     })
 
     show_preview(app.bench, ink)
-    if columns >= side_width + 2 * (loom_width + 2) { show_loom(app.loom, none, ink) }
+    if columns >= wide_width { show_loom(app.loom, none, ink) }
   }))
 
   show_hints([

@@ -124,8 +124,8 @@ pub fn Cloth.character(self) -> Str {
 }
 
 table character_for(average_shift: Int) -> Str {
-  0..=8   => "crisp"
-  9..=16  => "feathered"
-  17..=28 => "misty"
+  0..=9   => "feathered"
+  10..=17 => "blurred"
+  18..=28 => "misty"
   else    => "wild"
 }

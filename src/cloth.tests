@@ -69,4 +69,4 @@ test "however a thread is pulled, its colors all show, in order" (first: Shift, 
   expect reached >= segment_count
 }
 
-expect woven([3, -3], 9).character() == "crisp" and woven([60, -60], 54).character() == "wild"
+expect woven([3, -3], 9).character() == "feathered" and woven([60, -60], 54).character() == "wild"

@@ -40,18 +40,18 @@ const lozenges: Chart = [
 ]
 
 const arrows: Chart = [
-  "bbbb.r......",
-  "bbbb.r.bb...",
-  "bbbb.r.bbbb.",
-  "bbbb.r.bbbb.",
-  "bbbb.r.bbbb.",
-  "bbbb.r.bbbb.",
-  ".bbb.r...bb.",
-  "...b.r......",
-  ".....r......",
-  ".....r......",
-  "b....r......",
-  "bbb..r......",
+  ".bbbbb....r.",
+  ".bbbbb.....r",
+  ".bbbbbr....r",
+  ".bbbb.rr...r",
+  ".bbb..rrr..r",
+  ".bb...rrrr.r",
+  ".b....rrrrr.",
+  "b.....rrrrr.",
+  "b....brrrrr.",
+  "b...bb.rrrr.",
+  "b..bbb..rrr.",
+  "b.bbbb...rr.",
 ]
 
 const pomegranates: Chart = [

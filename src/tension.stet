@@ -17,7 +17,7 @@ pub type Load = Int where min_load <= it <= max_load
 const usual_load = 5
 
 // Even at the right tension, a thread lies up to this many steps out of line.
-const max_offset = 7
+const max_offset = 11
 type Offset = Int where -max_offset <= it <= max_offset
 
 // How many steps a thread moves for each stone too many or too few.
@@ -91,8 +91,8 @@ pub fn Tension.drift(edit self, edit rng: Rng) {
 
 // Returns the shift that a thread is creeping toward. A heavy weight drags its pattern down.
 pub fn Tension.pull(self, column: Place) -> Shift {
-  // Even tension holds a thread within half a pick of its place.
-  claim if @excess(column / threads_per_weight) == 0 { -8 <= result <= 8 }
+  // Even tension holds a thread within three quarters of a pick of its place.
+  claim if @excess(column / threads_per_weight) == 0 { -12 <= result <= 12 }
 
   fiber = @fibers[column]
   steps = fiber.offset - @excess(column / threads_per_weight) * fiber.give

@@ -19,7 +19,7 @@ const notice_time = 6s
 pub fn show(edit app: App, ink: Ink, folder: Path) {
   if ui.every("weave", app.pace.pick_time) { app.weave() }
   ui.with_size((columns, rows) => {
-    if columns >= min_columns and rows >= min_rows { return show_room(edit app, ink) }
+    if columns >= min_columns and rows >= min_rows { return show_room(edit app, ink, columns) }
 
     // Cloth that was cut off at the edge would seem to have lost some threads.
     ui.text(
@@ -44,8 +44,9 @@ pub fn show(edit app: App, ink: Ink, folder: Path) {
   }
 }
 
-fn show_room(edit app: App, ink: Ink) {
-  ui.column(height: :fill, padding: (1, 0), () => {
+fn show_room(edit app: App, ink: Ink, columns: Size) {
+  width = if columns >= bench_view.wide_width + 2 { bench_view.wide_width } else { min_columns - 2 }
+  ui.column(height: :fill, padding: ((columns - width) / 2, 0), () => {
     show_header(app)
     match app.room {
       :loom => loom_view.show(edit app, ink)

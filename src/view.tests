@@ -176,3 +176,10 @@ test "any keys at any size leave the loom and the shelf sound" (steps: List<Step
   expect lengths.all(length => length.cloth.is_finished())
   expect Fs.files.size == lengths.size - player.app.shelf.unsaved_count()
 }
+
+test "a wide terminal shows the loom beside the bench" {
+  var player = Player()
+  expect not player.press("\t").contains("╦")
+  player.session.resize((each(132, 201), 40))
+  expect player.screen().contains("╦{"═".repeat(48)}╦") and player.screen().contains("Tied for")
+}
