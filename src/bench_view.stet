@@ -3,12 +3,12 @@ import extra/term_ui as ui
 import extra/tui { Frame, Style }
 import ./app { App }
 import ./bench { Bench, Edit }
-import ./cloth { Cloth, margin, pick_count, picks_per_segment }
+import ./cloth { Cloth, margin, picks_per_segment }
 import ./dye { rgb }
 import ./fold { Cell, cell_count }
 import ./keys { is_typed, pressed_shifted_step, pressed_step, show_hints }
 import ./loom_view { loom_width, show_loom }
-import ./picture { Ink, lightness, on_screen, put_cloth, shade, side_width, swatch, wood }
+import ./picture { Ink, lightness, on_screen, put_cloth, side_width, swatch, wood }
 import ./recipe { color_after }
 import ./warp { segment_count, thread_count }
 
@@ -91,12 +91,12 @@ fn put_cell(edit frame: Frame, bench: Bench, bundle: Cell, stretch: Cell, ink: I
   contrast = if lightness(color) > 128 { rgb(0, 0, 0) } else { rgb(255, 255, 255) }
   style = match ink {
     :shades => Style { reverse: is_cursor, dim: not is_bound and not is_cursor }
-    :color if is_cursor => Style {
+    :color(_) if is_cursor => Style {
       color: on_screen(color),
       background: on_screen(contrast),
       bold: true,
     }
-    :color => Style {
+    :color(_) => Style {
       color: on_screen(color.blend(contrast, if is_bound { 60 } else { 15 })),
       background: on_screen(color),
     }

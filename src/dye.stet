@@ -3,7 +3,7 @@
 pub data Color { red: u8, green: u8, blue: u8 }
 
 // The color of cotton that has never been in a bath.
-pub const undyed = rgb(240, 230, 207)
+pub const undyed = rgb(244, 237, 212)
 
 pub fn rgb(red: u8, green: u8, blue: u8) -> Color { Color { red, green, blue } }
 

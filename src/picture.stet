@@ -2,16 +2,16 @@
 import colors { ColorSupport }
 import extra/tui { Frame, Run, Style }
 import ./cloth { Row }
-import ./dye { Color, Dye, rgb }
+import ./dye { Color, Dye, Percent, rgb }
 
-// With few colors or none, a dye is shown only by how dark it is.
-pub type Ink = color | shades
+// `grain` is how much darker a thread is where it dips under the weft. A palette of 256 colors is
+// too coarse for that. With few colors or none, a dye is shown only by how dark it is.
+pub type Ink = color(grain: Percent) | shades
 
-pub fn ink_for(support: ColorSupport) -> Ink {
-  match support {
-    :ansi256 | :true_color => :color
-    :plain | :no_color | :ansi16 => :shades
-  }
+pub table ink_for(support: ColorSupport) -> Ink {
+  :true_color                    => :color(4)
+  :ansi256                       => :color(0)
+  :plain or :no_color or :ansi16 => :shades
 }
 
 const black = rgb(0, 0, 0)
@@ -46,11 +46,12 @@ pub table shade(light: Int) -> Str {
 pub fn put_picks(edit frame: Frame, left: Int, top: Int, upper: Row, lower: Row, ink: Ink) {
   for column in 0..upper.size {
     match ink {
-      :color => {
-        // A thread is a little darker where it dips under the weft, which gives the cloth a grain.
+      :color(grain) => {
         style = Style {
-          color: on_screen(upper[column].blend(black, if column % 2 == 0 { 0 } else { 4 })),
-          background: on_screen(lower[column].blend(black, if column % 2 == 0 { 4 } else { 0 })),
+          color: on_screen(upper[column].blend(black, if column % 2 == 0 { 0 } else { grain })),
+          background: on_screen(
+            lower[column].blend(black, if column % 2 == 0 { grain } else { 0 })
+          ),
         }
 
         frame.put(left + column, top, "▀", style)

@@ -10,13 +10,17 @@ fn drawn(ink: Ink) -> Frame {
 }
 
 test "each thread has a column, with one pick above the other" {
-  frame = drawn(:color)
+  frame = drawn(ink_for(:true_color))
   expect frame.text().trim() == "▀".repeat(thread_count)
   expect frame.runs()[0][0].style
-    == Style { color: :rgb(0, 0, 200), background: :rgb(231, 221, 199) }
+    == Style { color: :rgb(0, 0, 200), background: :rgb(235, 228, 204) }
   expect frame.runs()[0][1].style == Style { color: :rgb(96, 0, 0), background: on_screen(undyed) }
 }
 
 test "without color, a dyed thread is darker" {
   expect drawn(:shades).text().trim() == "▒▒" + "█".repeat(thread_count - 2)
+}
+
+test "with 256 colors, plain cloth is all one color" {
+  expect drawn(ink_for(:ansi256)).runs()[0].size == 3
 }
