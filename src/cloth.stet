@@ -2,7 +2,6 @@
 //
 // Distances along a thread are in steps, which are much finer than a pick. That's what makes the
 // pattern's edges soft.
-import arrays
 import json { Json }
 import ./dye { Color, undyed }
 import ./fold { Place }
@@ -48,7 +47,11 @@ pub fn Cloth.weave(edit self, pulls: Shifts) {
   claim @recipe == old @recipe
   claim @picks.size == old @picks.size + 1 and @picks[..old @picks.size] == old @picks
 
-  shifts: Shifts = arrays.filled_by(column => crept(@shift(pick_count - 1, column), pulls[column]))
+  var shifts = pulls
+  for column in 0..thread_count {
+    shifts[column] = crept(@shift(pick_count - 1, column), pulls[column])
+  }
+
   @picks.push(shifts)
 }
 
@@ -97,7 +100,7 @@ fn pick_color(thread: Thread, position: Int) -> Color {
   segment_color(thread, segment).blend(segment_color(thread, segment + 1), share)
 }
 
-pub type Row = [Color; thread_count]
+pub type Row = List<Color> where it.size == thread_count
 
 // Returns a row of colors for every pick, including those that are still to be woven.
 pub fn Cloth.rows(self) -> List<Row> {
@@ -112,8 +115,10 @@ pub fn Cloth.rows(self) -> List<Row> {
 
   dyed = Warp(@recipe)
   List.filled_by(pick_count, pick => {
-    row: Row = arrays.filled_by(column => pick_color(dyed.threads[column], @position(pick, column)))
-    row
+    List.filled_by(
+      thread_count,
+      column => pick_color(dyed.threads[column], @position(pick, column)),
+    )
   })
 }
 

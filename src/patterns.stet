@@ -1,5 +1,4 @@
 // A book of recipes to start from.
-import arrays
 import ./dye { Dye }
 import ./fold { Fold, cell_count }
 import ./recipe { Bath, Bindings, Recipe, no_bindings }
@@ -17,11 +16,12 @@ fn from_chart(chart: Chart, across: Fold, along: Fold, baths: [(Dye, Str)]) -> R
 }
 
 fn bound(chart: Chart, open: Str) -> Bindings {
-  arrays.filled_by(stretch => {
-    row: [Bool; cell_count] =
-      arrays.filled_by(bundle => not open.contains(chart[stretch][bundle..bundle + 1]))
-    row
-  })
+  var bindings = no_bindings
+  for stretch, row in chart {
+    for bundle, letter in row.bytes { bindings[stretch][bundle] = not open.bytes.has(letter) }
+  }
+
+  bindings
 }
 
 const lozenges: Chart = [

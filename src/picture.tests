@@ -2,10 +2,10 @@ import ./dye { undyed }
 import ./warp { thread_count }
 
 fn drawn(ink: Ink) -> Frame {
-  var upper = [undyed; thread_count], frame = Frame((thread_count, 1))
+  var upper = List.filled(thread_count, undyed), frame = Frame((thread_count, 1))
   upper[0] = rgb(0, 0, 200)
   upper[1] = rgb(100, 0, 0)
-  put_cloth(edit frame, 0, 0, [upper, [undyed; thread_count]], ink)
+  put_cloth(edit frame, 0, 0, [upper, List.filled(thread_count, undyed)], ink)
   frame
 }
 

@@ -1,5 +1,4 @@
 // The weights that hang from the warp, and how far they pull each thread out of line.
-import arrays
 import random { Rng }
 import ./cloth { Shift, Shifts, max_shift }
 import ./fold { Place }
@@ -47,10 +46,13 @@ pub fn Tension.new(edit rng: Rng) -> Tension {
 }
 
 fn spin(edit rng: Rng) -> [Fiber; thread_count] {
-  arrays.filled_by(_ => Fiber {
-    offset: rng.between(-max_offset, max_offset),
-    give: rng.between(min_give, max_give),
-  })
+  var fibers = [Fiber { offset: 0, give: min_give }; thread_count]
+  for edit fiber in fibers {
+    fiber.offset = rng.between(-max_offset, max_offset)
+    fiber.give = rng.between(min_give, max_give)
+  }
+
+  fibers
 }
 
 // Ties a new warp to the weights, which stay as they were.
@@ -99,4 +101,8 @@ pub fn Tension.pull(self, column: Place) -> Shift {
   Shift(steps.clamp(-max_shift, max_shift))
 }
 
-pub fn Tension.pulls(self) -> Shifts { arrays.filled_by(column => @pull(column)) }
+pub fn Tension.pulls(self) -> Shifts {
+  var pulls: Shifts = [0; thread_count]
+  for column in 0..thread_count { pulls[column] = @pull(column) }
+  pulls
+}

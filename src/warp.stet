@@ -1,7 +1,6 @@
 // A warp is the dyed threads, unfolded and laid side by side for the loom.
-import arrays
-import ./dye { Color }
-import ./fold { Cell, Ply, cell_count, place_count, ply_count }
+import ./dye { Color, undyed }
+import ./fold { Cell, Place, Ply, cell_count, place_count, ply_count }
 import ./recipe { Recipe, after_dips, color_after, dyes_reaching }
 
 pub const thread_count = place_count
@@ -37,10 +36,12 @@ pub fn Warp.new(recipe: Recipe) -> Warp {
     }
   }
 
-  threads: [Thread; thread_count] = arrays.filled_by(column => {
-    (bundle, ply) = recipe.across.locate(column)
-    Thread { bundle, ply, colors: dyed_segments(recipe, bundle) }
-  })
+  var threads = [dyed_thread(recipe, 0); thread_count]
+  for column in 1..thread_count {
+    invariant every done in 0..column { threads[done] == dyed_thread(recipe, done) }
+
+    threads[column] = dyed_thread(recipe, column)
+  }
 
   proof {
     prove every bundle in 0..cell_count {
@@ -55,8 +56,10 @@ pub fn Warp.new(recipe: Recipe) -> Warp {
   Warp { threads }
 }
 
-fn dyed_segments(recipe: Recipe, bundle: Cell) -> [Color; segment_count] {
-  stretches: [Color; cell_count] =
-    arrays.filled_by(stretch => color_after(recipe.baths, bundle, stretch))
-  arrays.filled_by(segment => stretches[recipe.along.locate(segment).0])
+fn dyed_thread(recipe: Recipe, column: Place) -> Thread {
+  (bundle, ply) = recipe.across.locate(column)
+  stretches = List.filled_by(cell_count, stretch => color_after(recipe.baths, bundle, stretch))
+  var colors = [undyed; segment_count]
+  for segment in 0..segment_count { colors[segment] = stretches[recipe.along.locate(segment).0] }
+  Thread { bundle, ply, colors }
 }

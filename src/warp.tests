@@ -1,5 +1,4 @@
-import ./dye { undyed }
-import ./fold { Fold, Place, cell_count }
+import ./fold { Fold }
 import ./recipe { Bath, no_bindings }
 
 // A madder bath in which only the frame's top left cell is bound.
