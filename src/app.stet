@@ -131,9 +131,9 @@ pub fn App.unsaved_work(self) -> List<Text> {
     work.push("{unsaved.with_noun("unsaved length", "unsaved lengths")} on the shelf")
   }
 
-  // The book's first pattern is there at every start, and a shelved recipe is covered above.
+  // The book's patterns are there at every start, and a shelved recipe is covered above.
   is_new = (@loom.waiting + [@loom.cloth.recipe, @bench.draft.recipe]).any(recipe => {
-    recipe != first_pattern.recipe()
+    not Pattern.all.any(pattern => pattern.recipe() == recipe)
       and not @shelf.lengths.any(length => length.cloth.recipe == recipe)
   })
 

@@ -26,6 +26,9 @@ pub type Shift = i8 where -max_shift <= it <= max_shift
 pub type Shifts = [Shift; thread_count]
 pub type Pick = Int where 0 <= it < pick_count
 
+// A point of a thread, in steps from its pattern's start.
+type Position = Int where -2 * max_shift <= it < pick_count * steps_per_pick
+
 pub type Cloth { pub readonly recipe: Recipe, pub readonly picks: List<Shifts> }
   claim @picks.size <= pick_count
   claim every pick in 1..@picks.size {
@@ -64,8 +67,8 @@ fn Cloth.shift(self, pick: Pick, column: Place) -> Shift {
   if @picks.is_empty() { 0 } else { @picks[min(pick, @picks.size - 1)][column] }
 }
 
-// Returns the point of a thread that lies at the top of a pick, in steps from its pattern's start.
-pub fn Cloth.position(self, pick: Pick, column: Place) -> Int {
+// Returns the point of a thread that lies at the top of a pick.
+fn Cloth.position(self, pick: Pick, column: Place) -> Position {
   (pick - margin) * steps_per_pick + @shift(pick, column)
 }
 
@@ -93,7 +96,13 @@ fn segment_color(thread: Thread, segment: Int) -> Color {
 
 // Returns how the pick's length of thread that starts at `position` looks. Where two segments meet
 // in it, the eye sees a mix of the two.
-fn pick_color(thread: Thread, position: Int) -> Color {
+fn pick_color(thread: Thread, position: Position) -> Color {
+  // It shows no color but those of the thread where it starts and ends.
+  claim result.is_between(
+    segment_color(thread, segment_at(position)),
+    segment_color(thread, segment_at(position + steps_per_pick - 1)),
+  )
+
   segment = segment_at(position)
   overhang = max(position.floor_mod(steps_per_segment) + steps_per_pick - steps_per_segment, 0)
   share = overhang * 100 / steps_per_pick

@@ -24,9 +24,17 @@ pub fn Dye.rotated(self, steps: i8) -> Dye { Dye.all[(Int(self) + steps).floor_m
 
 pub type Percent = Int where 0 <= it <= 100
 
+pub spec fn Color.is_between(self, one: Color, other: Color) -> Bool {
+  min(one.red, other.red) <= @red <= max(one.red, other.red)
+    and min(one.green, other.green) <= @green <= max(one.green, other.green)
+    and min(one.blue, other.blue) <= @blue <= max(one.blue, other.blue)
+}
+
 // Returns the color that's `share` of the way from this one to `other`.
 pub fn Color.blend(self, other: Color, share: Percent) -> Color {
-  claim if share == 0 or self == other { result == self }
+  claim result.is_between(self, other)
+  claim if share == 0 { result == self }
+  claim if share == 100 { result == other }
 
   rgb(
     blend_channel(@red, other.red, share),

@@ -183,3 +183,9 @@ test "a wide terminal shows the loom beside the bench" {
   player.session.resize((each(132, 201), 40))
   expect player.screen().contains("╦{"═".repeat(48)}╦") and player.screen().contains("Tied for")
 }
+
+test "leafing through the pattern book leaves nothing to lose" {
+  var player = Player()
+  _ = player.press("\tppq")
+  expect player.session.has_quit()
+}
