@@ -1,7 +1,6 @@
 // Types into the built program, PROGRAM, on a terminal of its own, and checks what it draws.
-//
-// Keep this to starting, a key or two and quitting. Test whole screens with a ui.Session.
 import exec
+import io
 import net
 import settings
 import tasks
@@ -15,7 +14,8 @@ fn wait_for(terminal: net.Conn, edit screen: tui.Pane, text: Str) {
   }
 }
 
-fn main() {
+// Runs the program, and for each step types its keys and waits for its text. Then it quits.
+fn play(steps: [(Str, Str)]) {
   program = settings.program("PROGRAM") else panic("PROGRAM isn't set")
   options = exec.Start {
     input: :terminal,
@@ -25,16 +25,37 @@ fn main() {
     input_permit: exec.any_input(),
   }
 
-  // To pass arguments, write "{program} ARG" in place of `program`.
   :started(child) = exec.start(program, options) else panic("it didn't start")
   terminal = Exec.stream(child, :input) else panic("it has no terminal")
   var screen = tui.Pane.new(80, 24, 0)
-  wait_for(terminal, edit screen, "steady")
-  terminal.add("+".bytes)
-  wait_for(terminal, edit screen, "brisk")
-  terminal.add("q".bytes)
+  wait_for(terminal, edit screen, "On the loom")
+  for (keys, text) in steps {
+    terminal.add(keys.bytes)
+    wait_for(terminal, edit screen, text)
+  }
+
+  // The y answers the question about unsaved work, if it's asked.
+  terminal.add("qy".bytes)
 
   // Read to the end, since it can't end while the terminal's buffer is full.
   while tasks.limit_waits(10s, () => terminal.next()) is not none {}
   if not exec.wait_for_end(child) is :exited(0) { panic("it didn't end cleanly") }
+}
+
+fn main() {
+  // Send a pattern from the book with a fold of our own, and save the length that it makes.
+  play([("\tpf\r", "number 1 in line"), ("++\t", "unsaved 2"), ("---js", "Saved as length-001")])
+
+  // It comes back with its recipe, even on a crowded shelf.
+  saved = io.read("cloth/length-001.json")
+  for number in 2..=1000 {
+    io.save("cloth/length-{number.zero_pad(3)}.json", saved, durable: false)
+  }
+
+  play([
+    ("\t\t", "length-1000"),
+    ("\r", "bath 1 of 3"),
+    ("]", "Tied for cochineal"),
+    ("", "f across: mirror × 2"),
+  ])
 }
