@@ -10,3 +10,16 @@
 4. Every warp that I send is woven, in the order that I sent them, just as it was when I sent it.
 5. A weight pulls only its own threads, and I can always bring them back to an even tension.
 6. A length that I save comes back as it was woven, with its recipe, and saving never overwrites another.
+
+## Other rules
+- A warp has 48 threads in 12 bundles, and a length has 108 picks, of which 6 at each end are plain cotton. A thread never shifts further than that margin.
+- No dye bleeds under a binding. Where two colors of one thread meet inside a pick, the screen shows a mix of the two.
+- A dye mostly filters the color below it, and partly covers it, so the later of two baths shows more.
+- A recipe has at least one bath, and there's no upper limit. A new bath starts with the bindings of the one that was chosen.
+- A weight has 1 to 9 stones, and stays as it is from one length to the next.
+- A warp that's sent waits until the length on the loom is finished. Only a finished length can be saved.
+- Away from the shelf, `s` saves the length that was finished last. A length is saved only once, as the first free name from length-001.json on.
+- The shelf starts with every .json file in the folder. If the folder is there but can't be listed, the program exits with 1.
+- The shelf calls a length feathered, blurred, misty or wild, by how far its threads strayed on average.
+- `q` asks first if there's an unsaved length, or a recipe of your own that hasn't been woven. Ctrl-C and signals don't ask, and save nothing.
+- With 16 colors or none, cloth is drawn in shades of gray.
