@@ -51,5 +51,5 @@ pub proof fn no_spot_is_empty(fold: Fold, cell: Cell, ply: Ply) {
   offset = cell * plies_per_layer + ply % plies_per_layer
   is_reversed = fold.is_mirrored and layer % 2 == 1
   unfolded = layer * layer_size + if is_reversed { layer_size - 1 - offset } else { offset }
-  prove 0 <= unfolded < place_count and fold.locate(unfolded) == (cell, ply) by { cases fold }
+  prove 0 <= unfolded < place_count and fold.locate(unfolded) == (cell, ply)
 }

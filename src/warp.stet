@@ -37,11 +37,7 @@ pub fn Warp.new(recipe: Recipe) -> Warp {
   }
 
   var threads = [dyed_thread(recipe, 0); thread_count]
-  for column in 1..thread_count {
-    invariant every done in 0..column { threads[done] == dyed_thread(recipe, done) }
-
-    threads[column] = dyed_thread(recipe, column)
-  }
+  for column in 1..thread_count { threads[column] = dyed_thread(recipe, column) }
 
   proof {
     prove every bundle in 0..cell_count {
