@@ -2,7 +2,8 @@
 import random { Rng }
 import ./cloth { Cloth }
 import ./recipe { Recipe }
-import ./tension { Tension, Weight }
+import ./tension { Tension, Weight, threads_per_weight, weight_count }
+import ./warp { thread_count }
 
 // `previous` is the length that was finished last, whose end is still in sight.
 pub type Loom {
@@ -13,6 +14,8 @@ pub type Loom {
   rng: Rng,
 }
   claim not @cloth.is_finished()
+  // Only the weaver moves a stone, so a weight stays as it is from one length to the next.
+  claim every method except [adjust] { @tension.loads == old @tension.loads }
 
 pub fn Loom.new(take recipe: Recipe, seed: u64) -> Loom {
   var rng = random.new(seed)
@@ -28,6 +31,22 @@ pub fn Loom.send(edit self, take recipe: Recipe) {
 
 pub fn Loom.adjust(edit self, weight: Weight, is_heavier: Bool) {
   claim @waiting == old @waiting and @cloth == old @cloth
+
+  // A weight pulls only its own threads, and the other weights keep their stones.
+  claim every column in 0..thread_count {
+    if column / threads_per_weight != weight {
+      @tension.pull(column) == (old @tension).pull(column)
+    }
+  }
+
+  claim every other in 0..weight_count {
+    if other != weight { @tension.loads[other] == (old @tension.loads)[other] }
+  }
+
+  // The right key always brings an uneven weight one stone nearer to even.
+  spec excess = (old @tension).excess(weight)
+  claim if is_heavier and excess < 0 { @tension.excess(weight) == excess + 1 }
+  claim if not is_heavier and excess > 0 { @tension.excess(weight) == excess - 1 }
 
   @tension.adjust(weight, is_heavier)
 }

@@ -52,3 +52,26 @@ test "tending the weights keeps the pattern much truer" {
   expect 2 * total_shift(next_length(edit tended, is_tended: true))
     < total_shift(next_length(edit untended))
 }
+
+test "the weights stay as they are from one length to the next" {
+  var loom = Loom(plain(:indigo), 1)
+  loom.adjust(0, is_heavier: true)
+  loom.adjust(7, is_heavier: false)
+  if each(false, true) { loom.send(plain(:madder)) }
+  _ = next_length(edit loom)
+  expect loom.tension.loads == [6, 5, 5, 5, 5, 5, 5, 4]
+}
+
+test "a stone moves its own six threads and no others, in this length and the next" {
+  weight = each(0..weight_count)
+  var loaded = Loom(plain(:indigo), 1), untouched = copy loaded
+  loaded.adjust(weight, is_heavier: true)
+  for _ in 0..2 {
+    (one, other) = (next_length(edit loaded), next_length(edit untouched))
+    for column in 0..48 {
+      has_moved =
+        one.picks.map(shifts => shifts[column]) != other.picks.map(shifts => shifts[column])
+      expect has_moved == (6 * weight <= column < 6 * weight + 6)
+    }
+  }
+}

@@ -36,6 +36,8 @@ pub type Tension {
   pub readonly needs: [Load; weight_count],
   fibers: [Fiber; thread_count],
 }
+  // Only the weaver moves a stone.
+  claim every method except [adjust] { @loads == old @loads }
 
 pub fn Tension.new(edit rng: Rng) -> Tension {
   Tension {
@@ -56,16 +58,29 @@ fn spin(edit rng: Rng) -> [Fiber; thread_count] {
 }
 
 // Ties a new warp to the weights, which stay as they were.
-pub fn Tension.tie_on(edit self, edit rng: Rng) { @fibers = spin(edit rng) }
+pub fn Tension.tie_on(edit self, edit rng: Rng) {
+  claim @loads == old @loads and @needs == old @needs
+
+  @fibers = spin(edit rng)
+}
 
 // Returns how many stones too heavy a weight is. That's negative if its threads are slack.
-pub fn Tension.excess(self, weight: Weight) -> Int { @loads[weight] - @needs[weight] }
+pub fn Tension.excess(self, weight: Weight) -> Int {
+  claim @loads[weight] - result == @needs[weight]
+
+  @loads[weight] - @needs[weight]
+}
 
 // Adds a stone, or takes one off, unless the weight is at its limit.
 pub fn Tension.adjust(edit self, weight: Weight, is_heavier: Bool) {
   // A weight pulls only its own threads.
   claim every column in 0..thread_count {
     if column / threads_per_weight != weight { @pull(column) == (old self).pull(column) }
+  }
+
+  claim @needs == old @needs
+  claim every other in 0..weight_count {
+    if other != weight { @loads[other] == (old @loads)[other] }
   }
 
   // Whatever the drift has done, the right key brings a weight one stone nearer to even.
@@ -101,7 +116,18 @@ pub fn Tension.pull(self, column: Place) -> Shift {
   Shift(steps.clamp(-max_shift, max_shift))
 }
 
+// Every stone counts: more weight drags each of its threads further, until the margin runs out.
+pub proof fn more_weight_drags_further(light: Tension, heavy: Tension, column: Place) {
+  require light.fibers == heavy.fibers
+  require light.excess(column / threads_per_weight) < heavy.excess(column / threads_per_weight)
+
+  claim heavy.pull(column) < light.pull(column)
+    or (heavy.pull(column) == light.pull(column) and Int(heavy.pull(column)).abs() == max_shift)
+}
+
 pub fn Tension.pulls(self) -> Shifts {
+  claim every column, pull in result { pull == @pull(column) }
+
   var pulls: Shifts = [0; thread_count]
   for column in 0..thread_count { pulls[column] = @pull(column) }
   pulls
