@@ -44,11 +44,20 @@ pub fn Cloth.new(take recipe: Recipe) -> Cloth { Cloth { recipe, picks: [] } }
 
 pub fn Cloth.is_finished(self) -> Bool { @picks.size == pick_count }
 
+// Whether the newest pick brought a thread as near to `pull` as it can creep. It starts in line.
+pub spec fn Cloth.followed(self, column: Place, pull: Int) -> Bool {
+  newest = @picks.last() else return false
+  from = if @picks.size == 1 { 0 } else { Int(@picks[@picks.size - 2][column]) }
+  to = Int(newest[column])
+  min(from, pull) <= to <= max(from, pull) and (to == pull or (to - from).abs() == max_creep)
+}
+
 // Weaves one pick, in which each thread creeps toward the shift that its tension pulls it to.
 pub fn Cloth.weave(edit self, pulls: Shifts) {
   require not @is_finished()
   claim @recipe == old @recipe
   claim @picks.size == old @picks.size + 1 and @picks[..old @picks.size] == old @picks
+  claim every column in 0..thread_count { @followed(column, pulls[column]) }
 
   var shifts = pulls
   for column in 0..thread_count {

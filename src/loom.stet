@@ -16,6 +16,13 @@ pub type Loom {
   claim not @cloth.is_finished()
   // Only the weaver moves a stone, so a weight stays as it is from one length to the next.
   claim every method except [adjust] { @tension.loads == old @tension.loads }
+  // Only weaving changes the cloth, or takes a warp out of the line.
+  claim every method except [advance] {
+    @cloth == old @cloth
+      and @previous == old @previous
+      and @waiting.size >= old @waiting.size
+      and @waiting[..old @waiting.size] == old @waiting
+  }
 
 pub fn Loom.new(take recipe: Recipe, seed: u64) -> Loom {
   var rng = random.new(seed)
@@ -67,6 +74,22 @@ pub fn Loom.advance(edit self) -> Cloth? {
     } else {
       [@cloth.recipe] + @waiting == old @waiting
     }
+  }
+
+  // The picks that were woven stay as they were, and one more joins them.
+  claim (result else @cloth).picks.size == old @cloth.picks.size + 1
+    and (result else @cloth).picks[..old @cloth.picks.size] == old @cloth.picks
+
+  // In that pick, each thread follows its own tension.
+  claim every column in 0..thread_count {
+    (result else @cloth).followed(column, @tension.on_warp_of(old @tension).pull(column))
+  }
+
+  // A new warp starts unwoven, below the length that it follows.
+  claim if result is none {
+    @previous == old @previous
+  } else {
+    @previous == result and @cloth.picks.is_empty()
   }
 
   @tension.drift(edit @rng)

@@ -64,6 +64,11 @@ pub fn Tension.tie_on(edit self, edit rng: Rng) {
   @fibers = spin(edit rng)
 }
 
+// These weights, hung from the threads of `other`.
+pub spec fn Tension.on_warp_of(self, other: Tension) -> Tension {
+  Tension { ..self, fibers: other.fibers }
+}
+
 // Returns how many stones too heavy a weight is. That's negative if its threads are slack.
 pub fn Tension.excess(self, weight: Weight) -> Int {
   claim @loads[weight] - result == @needs[weight]
