@@ -78,6 +78,11 @@ fn Cloth.shift(self, pick: Pick, column: Place) -> Shift {
 
 // Returns the point of a thread that lies at the top of a pick.
 fn Cloth.position(self, pick: Pick, column: Place) -> Position {
+  // A pick that's woven lies as it was recorded, whatever is woven after it.
+  claim if pick < @picks.size {
+    result - @picks[pick][column] == (pick - margin) * steps_per_pick
+  }
+
   (pick - margin) * steps_per_pick + @shift(pick, column)
 }
 
@@ -103,6 +108,16 @@ fn segment_color(thread: Thread, segment: Int) -> Color {
   if 0 <= segment < segment_count { thread.colors[segment] } else { undyed }
 }
 
+// How many steps of a segment lie in the pick that starts at `position`.
+spec fn overlap(position: Int, segment: Int) -> Int {
+  start = max(position, segment * steps_per_segment)
+  end = min(position + steps_per_pick, (segment + 1) * steps_per_segment)
+  max(end - start, 0)
+}
+
+// A thread that's creeping fast can pass a segment without any pick lying wholly inside it.
+const nearly_a_pick = steps_per_pick * 7 / 8
+
 // Returns how the pick's length of thread that starts at `position` looks. Where two segments meet
 // in it, the eye sees a mix of the two.
 fn pick_color(thread: Thread, position: Position) -> Color {
@@ -111,6 +126,19 @@ fn pick_color(thread: Thread, position: Position) -> Color {
     segment_color(thread, segment_at(position)),
     segment_color(thread, segment_at(position + steps_per_pick - 1)),
   )
+
+  // A segment that fills the pick gives it its own color, and one that nearly does, nearly.
+  claim every index, color in thread.colors {
+    if overlap(position, index) == steps_per_pick { result == color }
+  }
+
+  claim every index, color in thread.colors {
+    if overlap(position, index) >= nearly_a_pick { result.is_close_to(color) }
+  }
+
+  claim if position + steps_per_pick <= 0 or position >= segment_count * steps_per_segment {
+    result == undyed
+  }
 
   segment = segment_at(position)
   overhang = max(position.floor_mod(steps_per_segment) + steps_per_pick - steps_per_segment, 0)
@@ -138,6 +166,26 @@ pub fn Cloth.rows(self) -> List<Row> {
       column => pick_color(dyed.threads[column], @position(pick, column)),
     )
   })
+}
+
+// However a thread was pulled, each of its colors can be seen in its column of the cloth.
+pub proof fn every_color_shows(cloth: Cloth, column: Place, segment: Place) {
+  claim any row in cloth.rows() {
+    row[column].is_close_to(Warp(cloth.recipe).threads[column].colors[segment])
+  }
+
+  pick = cloth.pick_showing(column, segment, 0)
+  prove cloth.rows()[pick][column].is_close_to(Warp(cloth.recipe).threads[column].colors[segment])
+}
+
+// The first pick from `from` on that a segment nearly fills.
+spec fn Cloth.pick_showing(self, column: Place, segment: Place, from: Pick) -> Pick {
+  require @position(from, column) + nearly_a_pick <= (segment + 1) * steps_per_segment
+  claim overlap(@position(result, column), segment) >= nearly_a_pick
+  decreases pick_count - from
+
+  if overlap(@position(from, column), segment) >= nearly_a_pick { return from }
+  @pick_showing(column, segment, from + 1)
 }
 
 // Returns a word for how far the threads strayed, on the whole.

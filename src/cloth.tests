@@ -69,4 +69,13 @@ test "however a thread is pulled, its colors all show, in order" (first: Shift, 
   expect reached >= segment_count
 }
 
+test "the part that isn't woven yet hangs from where the last pick left each thread" {
+  var cloth = Cloth(stripes()), pulls: Shifts = [0; thread_count]
+  expect cloth.rows() == woven([0], 1).rows()
+  pulls[7] = 16
+  for _ in 0..4 { cloth.weave(pulls) }
+  expect column_of(cloth, 7)[4..pick_count - 1] == column_of(cloth, 6)[5..]
+}
+
+expect woven([14], 1).character() == "blurred" and woven([-24], 1).character() == "misty"
 expect woven([3, -3], 9).character() == "feathered" and woven([60, -60], 54).character() == "wild"

@@ -30,6 +30,13 @@ pub spec fn Color.is_between(self, one: Color, other: Color) -> Bool {
     and min(one.blue, other.blue) <= @blue <= max(one.blue, other.blue)
 }
 
+// Whether no channel differs by more than a seventh of its range.
+pub spec fn Color.is_close_to(self, other: Color) -> Bool {
+  (Int(@red) - Int(other.red)).abs() <= 255 / 7
+    and (Int(@green) - Int(other.green)).abs() <= 255 / 7
+    and (Int(@blue) - Int(other.blue)).abs() <= 255 / 7
+}
+
 // Returns the color that's `share` of the way from this one to `other`.
 pub fn Color.blend(self, other: Color, share: Percent) -> Color {
   claim result.is_between(self, other)
