@@ -1,8 +1,9 @@
 // The whole workshop's state. This module knows nothing about the screen.
 import ./bench { Bench }
-import ./cloth { margin }
+import ./cloth { margin, pick_count }
 import ./loom { Loom }
 import ./patterns { Pattern }
+import ./recipe { Recipe }
 import ./shelf { Shelf }
 import ./storage
 import ./tension { Weight, weight_count }
@@ -60,7 +61,28 @@ pub fn App.new(seed: u64, saved: storage.Contents) -> App {
   app
 }
 
+// The recipe of every warp in its turn: those on the shelf, the one on the loom, and those in line.
+spec fn App.warps(self) -> [Recipe] {
+  @shelf.lengths.map(length => length.cloth.recipe) + [@loom.cloth.recipe] + @loom.waiting
+}
+
 pub fn App.weave(edit self) {
+  // No warp is lost or overtaken on its way to the shelf. Only an idle loom adds one of its own.
+  claim @warps() == (old self).warps()
+    or (old @loom.waiting.is_empty() and @warps() == (old self).warps() + [old @loom.cloth.recipe])
+
+  // The cloth grows by a pick, and goes to the shelf as it was woven when that's its last.
+  spec woven = old @loom.cloth.picks
+  claim if woven.size + 1 < pick_count {
+    @loom.cloth.picks.size == woven.size + 1 and @shelf.lengths == old @shelf.lengths
+  } else {
+    @shelf.lengths.size == old @shelf.lengths.size + 1
+      and @shelf.lengths.last() is some(length)
+      and length.cloth.is_finished()
+      and length.cloth.picks[..woven.size] == woven
+      and length.saved_as is none
+  }
+
   @shelf.add(@loom.advance() else return)
   if @notice.is_empty() {
     @notice = "A length has come off the loom and onto the shelf, where s saves it."
@@ -91,6 +113,8 @@ pub fn App.next_pattern(edit self) {
 }
 
 pub fn App.send_draft(edit self) {
+  claim @warps() == (old self).warps() + [old @bench.draft.recipe]
+
   @loom.send(@bench.draft.recipe)
   @notice = "Dyed and sent. It's number {@loom.waiting.size} in line, and + hurries the loom."
 }
@@ -123,8 +147,20 @@ pub fn App.save(edit self, folder: Path) {
   @notice = "Saved as {name}, with its recipe."
 }
 
+// Whether a recipe can be had again, from the pattern book or from a length on the shelf.
+spec fn App.has_record_of(self, recipe: Recipe) -> Bool {
+  (any pattern in Pattern.all { pattern.recipe() == recipe })
+    or (any length in @shelf.lengths { length.cloth.recipe == recipe })
+}
+
 // Returns a line for each kind of work that quitting would lose.
 pub fn App.unsaved_work(self) -> List<Text> {
+  claim result.is_empty()
+    == ((every length in @shelf.lengths { length.saved_as is not none })
+      and @has_record_of(@bench.draft.recipe)
+      and @has_record_of(@loom.cloth.recipe)
+      and (every recipe in @loom.waiting { @has_record_of(recipe) }))
+
   var work = List<Text>()
   unsaved = @shelf.unsaved_count()
   if unsaved > 0 {

@@ -7,13 +7,27 @@ pub data Length { cloth: Frozen<Cloth>, saved_as: Text? = none }
 
 pub type Shelf { pub readonly lengths: List<Length> = [], pub readonly selected: Size = 0 }
   claim @selected < @lengths.size or @selected == 0
+  // No length is ever changed, moved or dropped.
+  claim every method {
+    @lengths.size >= old @lengths.size
+      and every index, length in old @lengths { @lengths[index].cloth == length.cloth }
+  }
+  // Only saving a length marks it as saved.
+  claim every method except [save] {
+    every index, length in old @lengths { @lengths[index].saved_as == length.saved_as }
+  }
 
 pub fn Shelf.new(saved: [storage.SavedLength]) -> Shelf {
   lengths = saved.map(length => Length { cloth: Frozen.of(length.cloth), saved_as: length.name })
   Shelf { lengths, selected: max(lengths.size - 1, 0) }
 }
 
-pub fn Shelf.add(edit self, take cloth: Cloth) { @lengths.push(Length { cloth: Frozen.of(cloth) }) }
+pub fn Shelf.add(edit self, take cloth: Cloth) {
+  claim @lengths.size == old @lengths.size + 1
+  claim @lengths.last() is some(added) and added.cloth.value == old cloth and added.saved_as is none
+
+  @lengths.push(Length { cloth: Frozen.of(cloth) })
+}
 
 // Does nothing if there's no such length.
 pub fn Shelf.select(edit self, index: Int) {

@@ -135,6 +135,44 @@ test "q asks first only if something would be lost" {
   expect player.session.has_quit()
 }
 
+// Returns whether q asks first. If it does, this answers no.
+fn Player.is_asked_at_quit(edit self) -> Bool {
+  is_asked = @press("q").contains("Quit, and lose these?")
+  expect is_asked != @session.has_quit()
+  if is_asked {
+    expect not @press("n").contains("Quit,") and not @session.has_quit()
+  }
+
+  is_asked
+}
+
+fn Player.finish_length(edit self) { @wait_for_picks(pick_count - @app.loom.cloth.picks.size) }
+
+test "q asks about a recipe that was sent, all the way from the line to its file" {
+  var player = Player()
+
+  // It waits between two of the book's, and is then undone, so the bench has no copy of it.
+  _ = player.press("\t\r \ru\r")
+  expect player.is_asked_at_quit()
+  for _ in 0..2 {
+    player.finish_length()
+    expect player.press("s").contains("Saved as") and player.is_asked_at_quit()
+  }
+
+  expect player.app.loom.cloth.recipe != player.app.bench.draft.recipe
+  player.finish_length()
+  expect player.is_asked_at_quit()
+  expect player.press("s").contains("Saved as length-003") and not player.is_asked_at_quit()
+}
+
+test "q asks about an older length when the newest is saved, and y quits" {
+  var player = Player()
+  for _ in 0..2 { player.finish_length() }
+  expect player.press("sq").contains("1 unsaved length") and not player.session.has_quit()
+  _ = player.press("y")
+  expect player.session.has_quit()
+}
+
 test "the help fits on the screen, and the loom works on behind it" {
   var player = Player()
   screen = player.press("?")
