@@ -1,40 +1,8 @@
-// A Session runs the view with no terminal.
 import system { FakeDisk }
+import ./player { Player, back_tab, left, up }
 import ./storage
 
 with Fs, Disk, FileInfo, FileControl = FakeDisk.new()
-
-const up = "\x1b[A"
-const back_tab = "\x1b[Z"
-const left = "\x1b[D"
-
-type Player { app: App, session: ui.Session }
-
-fn Player.new() -> Player {
-  var player = Player { app: App(1, storage.Contents {}), session: ui.Session((80, 24)) }
-  _ = player.screen()
-  player
-}
-
-fn Player.screen(edit self) -> Text {
-  Player { app, session } = edit self
-  session
-    .render((edit provider) => with ui.View = edit provider { show(edit app, :shades, "cloth") })
-    .text()
-}
-
-// Returns the screen after these keys.
-fn Player.press(edit self, keys: Str) -> Text {
-  @session.send_keys(keys)
-  @screen()
-}
-
-fn Player.wait_for_picks(edit self, count: Size) {
-  for _ in 0..count {
-    @session.advance(@app.pace.pick_time)
-    _ = @screen()
-  }
-}
 
 test "the loom weaves by itself, at the chosen pace" {
   var player = Player()
@@ -145,8 +113,6 @@ fn Player.is_asked_at_quit(edit self) -> Bool {
 
   is_asked
 }
-
-fn Player.finish_length(edit self) { @wait_for_picks(pick_count - @app.loom.cloth.picks.size) }
 
 test "q asks about a recipe that was sent, all the way from the line to its file" {
   var player = Player()

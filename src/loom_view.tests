@@ -1,0 +1,89 @@
+import system { FakeDisk }
+import ./player { Glyph, Player, exact, from_screen, picks_in, speckled }
+
+with Fs, Disk, FileInfo, FileControl = FakeDisk.new()
+
+// Returns what's between the loom's posts, from below the beam down to the weights.
+fn between_posts(edit player: Player) -> List<List<Glyph>> {
+  lines = player.glyphs()
+  post = lines[1].find_where(glyph => glyph.char == '╦') else panic("there's no loom")
+  lines
+    .filter(line => line[post].char == '║' and line[post + 49].char == '║')
+    .map(line => copy line[post + 1..post + 49])
+}
+
+// Checks every thread on the loom. `earlier` has the picks of the length before this one.
+fn expect_true_picture(edit player: Player, earlier: [Row]) {
+  lines = between_posts(edit player)
+  shuttle =
+    lines.find_where(line => line.any(glyph => glyph.char == '◀')) else panic("there's no shuttle")
+  rows = player.app.loom.cloth.rows()
+  woven = player.app.loom.cloth.picks.size
+
+  // The newest pick lies against the shuttle, and as many older ones as fit are above it.
+  history = earlier + rows[..woven]
+  height = min(shuttle, history.size / 2)
+  expect picks_in(lines[shuttle - height..shuttle]) == history.last_items(2 * height)
+  expect picks_in(lines).size == 2 * height
+
+  // Below it, each thread goes on in its own column. The shuttle hides six of them.
+  for (below, bare_count) in [(0, 42), (1, 48)] {
+    line = lines[shuttle + below]
+    coming = rows[min(woven + 2 * below, 107)]
+    expect line.count(glyph => glyph.char == '┃') == bare_count
+    for column, glyph in line {
+      if glyph.char == '┃' { expect from_screen(glyph.style.color) == coming[column] }
+    }
+  }
+}
+
+test "at every pick, the loom shows each thread once, with its colors in order" {
+  // The last of these is the loom that stands beside the dye bench.
+  (size, keys) = each(((80, 22), ""), ((101, 70), ""), ((132, 31), "\t"))
+  var player = Player(exact, size), earlier = List<Row>()
+  player.app.loom = Loom(speckled(), 1)
+  _ = player.press("kkk8jj{keys}")
+  for _ in 0..pick_count + 20 {
+    expect_true_picture(edit player, earlier)
+    if player.app.loom.advance() is some(length) { earlier = length.rows() }
+  }
+}
+
+// Returns the text that hangs below a weight's six threads.
+fn hanging_from(edit player: Player, weight: Weight) -> Text {
+  var text = ""
+  for line in between_posts(edit player).last_items(3) {
+    for glyph in line[6 * weight..6 * weight + 6] { text.push_char(glyph.char) }
+    text.push(' ')
+  }
+
+  text.words().list().join(" ")
+}
+
+test "doing as the screen says evens every weight, from either of its limits" {
+  var player = Player()
+  overdo = each("j", "k").repeat(8)
+  for weight in 0..weight_count {
+    _ = player.press("{weight + 1}{overdo}")
+    for _ in 0..8 {
+      label = hanging_from(edit player, weight)
+      expect label.contains("slack") == player.screen().contains("Slack. Add")
+      expect label.contains("tight") == player.screen().contains("Tight. Take off")
+      if label.contains("slack") { _ = player.press("k") }
+      if label.contains("tight") { _ = player.press("j") }
+    }
+
+    need = player.app.loom.tension.needs[weight]
+    expect hanging_from(edit player, weight) == "{need}● even [{weight + 1}]"
+  }
+
+  expect player.app.loom.tension.loads == player.app.loom.tension.needs
+  expect player.press("2j7k").contains("tension ·↑····↓·")
+}
+
+test "the warps that are waiting are listed in their turn" {
+  var player = Player()
+  screen = player.press("\tp\rp\r\t\t")
+  (_, some(next)) = screen.cut_text("Next") else panic("there's no list")
+  expect next.lines()[1].contains("cochineal") and next.lines()[2].contains("logwood")
+}

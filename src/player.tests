@@ -1,0 +1,101 @@
+// Plays the whole program in a Session, which runs the view with no terminal, and reads its screen.
+import random
+import extra/term_ui as ui
+import extra/tui { Frame, Style }
+import ./app { App }
+import ./cloth { pick_count }
+import ./dye { Color, Dye, rgb }
+import ./fold { Fold }
+import ./picture { Ink }
+import ./recipe { Bath, Recipe, no_bindings }
+import ./storage
+import ./view
+
+pub const up = "\x1b[A"
+pub const back_tab = "\x1b[Z"
+pub const left = "\x1b[D"
+
+pub data Player { app: App, session: ui.Session, ink: Ink }
+
+// With no grain, the screen has the threads' exact colors.
+pub const exact = Ink.color(0)
+
+pub fn Player.new(
+  ink: Ink = :shades,
+  size: (Int, Int) = (80, 24),
+  saved: storage.Contents = storage.Contents {},
+) -> Player {
+  var player = Player { app: App(1, saved), session: ui.Session(size), ink }
+  _ = player.screen()
+  player
+}
+
+fn Player.frame(edit self) -> Frame {
+  Player { app, session, ink } = edit self
+  session.render((edit provider) => with ui.View = edit provider {
+    view.show(edit app, ink, "cloth")
+  })
+}
+
+pub fn Player.screen(edit self) -> Text { @frame().text() }
+
+// Returns the screen after these keys.
+pub fn Player.press(edit self, keys: Str) -> Text {
+  @session.send_keys(keys)
+  @screen()
+}
+
+pub fn Player.wait_for_picks(edit self, count: Size) {
+  for _ in 0..count {
+    @session.advance(@app.pace.pick_time)
+    _ = @screen()
+  }
+}
+
+pub fn Player.finish_length(edit self) { @wait_for_picks(pick_count - @app.loom.cloth.picks.size) }
+
+pub data Glyph { char: Char, style: Style }
+
+// Returns every cell of the screen, by line and then by column.
+pub fn Player.glyphs(edit self) -> List<List<Glyph>> {
+  frame = @frame()
+  frame.runs().map(runs => {
+    var line =
+      runs.flat_map(run => run.text.char_list().map(char => Glyph { char, style: run.style }))
+    line.grow_to(frame.columns, Glyph { char: ' ', style: Style {} })
+    line
+  })
+}
+
+pub fn from_screen(color: tui.Color) -> Color {
+  :rgb(red, green, blue) = color else panic("a thread is drawn in a color of its own")
+  rgb(red, green, blue)
+}
+
+// Reads back all the cloth that these lines show in color, as a row of colors for each pick.
+pub fn picks_in(lines: [List<Glyph>]) -> List<List<Color>> {
+  var picks = List<List<Color>>()
+  for line in lines {
+    blocks = line.filter(glyph => glyph.char == '▀')
+    if blocks.is_empty() { continue }
+    picks.push(blocks.map(block => from_screen(block.style.color)))
+    picks.push(blocks.map(block => from_screen(block.style.background)))
+  }
+
+  picks
+}
+
+// The book's patterns are symmetric, so they could hide a flip. This one is tied at random.
+pub fn speckled(across: Fold = :repeat_four, along: Fold = :repeat_four) -> Recipe {
+  var rng = random.new(7)
+  baths = [Dye.weld, :woad, :cochineal, :saffron, :madder].map(dye => {
+    var bindings = no_bindings
+    for edit row in bindings {
+      for edit is_bound in row { is_bound = rng.below(2) == 0 }
+    }
+
+    Bath { dye, bindings }
+  })
+
+  Recipe { across, along, baths }
+}
