@@ -1,0 +1,96 @@
+import system { FakeDisk }
+import ./dye { Color, undyed }
+import ./fold { Fold }
+import ./player { Player, exact, from_screen, picks_in, speckled }
+import ./recipe { Bath, Recipe }
+
+with Fs, Disk, FileInfo, FileControl = FakeDisk.new()
+
+// Puts a recipe on the bench, and moves the cursor to a cell by the keys.
+fn at_bench(recipe: Recipe, cursor: (Cell, Cell), ink: Ink, size: (Int, Int)) -> Player {
+  var player = Player(ink, size)
+  player.app.bench.apply(:start_from(recipe))
+  _ = player.press("\t" + "l".repeat(cursor.0) + "j".repeat(cursor.1))
+  player
+}
+
+// The spec's first rule, written out apart from the code that the views call.
+fn dyed(baths: [Bath], bundle: Cell, stretch: Cell) -> Color {
+  var color = undyed
+  for bath in baths.filter(bath => not bath.bindings[stretch][bundle]) {
+    color = color.dipped(bath.dye)
+  }
+
+  color
+}
+
+// `baths` ends with the one that's chosen.
+fn expect_true_frame(edit player: Player, baths: [Bath], cursor: (Cell, Cell)) {
+  lines = player.glyphs()
+  for stretch in 0..12 {
+    for bundle in 0..12 {
+      is_cursor = (bundle, stretch) == cursor
+      for glyph in lines[2 + stretch][2 + 2 * bundle..][..2] {
+        expect glyph.char == if baths[baths.size - 1].bindings[stretch][bundle] { '╪' } else { '│' }
+        if player.ink is :shades {
+          expect glyph.style.reverse == is_cursor
+        } else {
+          shown = if is_cursor { glyph.style.color } else { glyph.style.background }
+          expect from_screen(shown) == dyed(baths, bundle, stretch)
+        }
+      }
+    }
+  }
+}
+
+test "a cell shows its binding, and only the dyes that have reached it by the chosen bath" {
+  cursor: (Cell, Cell) = each((0, 0), (2, 9), (11, 4))
+  recipe = speckled()
+  var player = at_bench(recipe, cursor, each(exact, :shades), (80, 22))
+  for count in 1..=recipe.baths.size {
+    expect_true_frame(edit player, recipe.baths[..count], cursor)
+    expect player.screen().contains("Tied for {recipe.baths[count - 1].dye.name}")
+    _ = player.press("]")
+  }
+}
+
+// Returns the picks that these segments of the warp would make if no thread crept.
+fn unfolded(recipe: Recipe, first: Size, count: Size) -> List<List<Color>> {
+  List.filled_by(2 * count, pick => List.filled_by(48, column => {
+    dyed(recipe.baths, recipe.across.locate(column).0, recipe.along.locate(first + pick / 2).0)
+  }))
+}
+
+fn expect_true_preview(recipe: Recipe, cursor: (Cell, Cell), height: Int) {
+  var player = at_bench(recipe, cursor, exact, (80, height))
+
+  // This is the preview, with its marks along the top and down the left.
+  lines = player.glyphs()[1..height - 2].map(line => copy line[29..78])
+  count = min(lines.size - 1, 48)
+  shown = picks_in(lines.map(line => copy line[1..]))
+  marked = lines[1..][..count].map(line => line[0].char == '▸')
+
+  // It may have slid, but it's one unbroken piece of the warp, with the cursor's stretch in it.
+  expect marked.has(true)
+  expect List.filled_by(48 - count + 1, first => first).any(first => {
+    marked == List.filled_by(count, row => recipe.along.locate(first + row).0 == cursor.1)
+      and shown == unfolded(recipe, first, count)
+  })
+
+  expect lines[0][1..].map(glyph => glyph.char == '▾')
+    == List.filled_by(48, column => recipe.across.locate(column).0 == cursor.0)
+}
+
+test "the preview is the whole warp, right way up, whatever the folds" {
+  expect_true_preview(speckled(each(Fold.all), each(Fold.all)), (2, 9), 60)
+}
+
+test "a short preview follows the cursor along the warp" {
+  expect_true_preview(speckled(:mirror, each(Fold.all)), (5, each(0, 3, 7, 11)), 22)
+}
+
+type Height = Int where 22 <= it <= 60
+
+test "the preview is true to any recipe" (recipe: Recipe, cursor: (Cell, Cell), height: Height) {
+  expect_true_preview(recipe, cursor, height)
+}
