@@ -1,5 +1,6 @@
 import system { FakeDisk }
-import ./player { Player, back_tab, left, up }
+import ./dye { rgb }
+import ./player { Player, back_tab, exact, from_screen, left, picks_in, speckled, up }
 import ./storage
 
 with Fs, Disk, FileInfo, FileControl = FakeDisk.new()
@@ -192,4 +193,48 @@ test "leafing through the pattern book leaves nothing to lose" {
   var player = Player()
   _ = player.press("\tppq")
   expect player.session.has_quit()
+}
+
+test "every room shows the same cloth with a grain, or in shades, as in exact color" {
+  keys = each("", "\t", back_tab)
+  [plain, grained, shaded] = [exact, :color(4), :shades].map(ink => {
+    var player = Player(ink, (132, 30))
+    player.app.bench.apply(:start_from(speckled()))
+    player.app.send_draft()
+    for _ in 0..2 * pick_count { player.app.weave() }
+    _ = player.press(keys)
+    player.glyphs().flat_map(line => line)
+  }) else panic("there are three inks")
+
+  expect plain.count(glyph => glyph.char == '▀') >= 48 * 20
+  for at, glyph in plain {
+    if glyph.char != '▀' { continue }
+    (upper, lower) = (from_screen(glyph.style.color), from_screen(glyph.style.background))
+    expect "{shaded[at].char}" == picture.shade(picture.lightness(upper.blend(lower, 50)))
+
+    // A thread dips under the weft at one of a cell's two picks.
+    black = rgb(0, 0, 0)
+    expect grained[at].char == '▀'
+    expect [(upper.blend(black, 4), lower), (upper, lower.blend(black, 4))].has(
+      (from_screen(grained[at].style.color), from_screen(grained[at].style.background))
+    )
+  }
+}
+
+test "no width of terminal cuts a thread off" {
+  var player = Player(exact)
+  for _ in 0..pick_count { player.app.weave() }
+  _ = player.press(each("", "\t", back_tab))
+  for width in 78..=135 {
+    player.session.resize((width, 22))
+    widths = Set.of(picks_in(player.glyphs()).map(row => row.size)).keys()
+    if width < 80 {
+      expect widths.is_empty()
+    } else if player.app.room is :bench and width >= 132 {
+      // The preview is beside the loom's cloth, and goes on down past its weights.
+      expect widths == [2 * 48, 48]
+    } else {
+      expect widths == [48]
+    }
+  }
 }

@@ -1,0 +1,73 @@
+import system { FakeDisk }
+import ./dye { Color }
+import ./loom { Loom }
+import ./player { Player, back_tab, exact, picks_in, speckled }
+import ./storage
+
+with Fs, Disk, FileInfo, FileControl = FakeDisk.new()
+
+fn at_loom(height: Int) -> Player {
+  var player = Player(exact, (80, height))
+  player.app.loom = Loom(speckled(:repeat_four, :flat), 1)
+  player
+}
+
+// Weaves a whole length after these keys, and returns the picks that are then on the screen.
+fn Player.weave_length(edit self, keys: Str) -> List<List<Color>> {
+  _ = @press(keys)
+  for _ in 0..pick_count { @app.weave() }
+  picks_in(@glyphs())
+}
+
+fn Player.picks_after(edit self, keys: Str) -> List<List<Color>> {
+  _ = @press(keys)
+  picks_in(@glyphs())
+}
+
+test "a length looks the same on the loom, on the shelf, and after a restart" {
+  var player = at_loom(70)
+  first = player.weave_length("kkk")
+  second = player.weave_length("8jjj")
+  expect first.size == 108 and second.size == 108 and first != second
+  expect player.picks_after("{back_tab}ks") == first and player.picks_after("js") == second
+
+  var later = Player(exact, (80, 70), storage.load("cloth"))
+  expect later.picks_after(back_tab) == second and later.picks_after("k") == first
+}
+
+test "unrolling shows every pick as it was woven, from the first to the last" {
+  height = each(22, 23, 40, 56, 57)
+  var player = at_loom(height), top = 0, seen = 0
+  var shown = player.weave_length("kkk{back_tab}")
+  rows = player.app.shelf.lengths[0].cloth.rows()
+  for _ in 0..=max_unrolled {
+    expect shown.size == 2 * (height - 3)
+
+    // No view starts above the top of the last one, or leaves a gap after its bottom.
+    starts = List.filled_by(108 - shown.size + 1, start => start)
+    top = starts.first_where(start => top <= start <= seen and rows[start..][..shown.size] == shown)
+      else panic("the screen doesn't show the next part of the length")
+    seen = top + shown.size
+    shown = player.picks_after("l")
+  }
+
+  expect seen == 108
+}
+
+test "a length is shown with its own recipe, and not the bench's" {
+  var player = at_loom(24)
+  _ = player.weave_length(back_tab)
+  side = player.screen().lines().map(line => line.cut_text("▀").0.words().list().join(" "))
+  heading = side.find("Recipe") else panic("there's no recipe")
+  expect side[heading + 1..][..2] == ["across: repeat × 4", "along: unfolded"]
+  for index, bath in speckled().baths {
+    tied = bath.bindings.flat_map(row => row.filter(is_bound => is_bound)).size
+    expect side[heading + 3 + index] == "● {bath.dye.name} {tied} tied"
+  }
+}
+
+test "an empty shelf has no recipe to take" {
+  var player = Player()
+  expect player.press("{back_tab}jkl\rs").contains("Nothing has come off the loom yet.")
+  expect Fs.files.is_empty()
+}
