@@ -11,6 +11,9 @@ import ./picture
 import ./storage
 import ./view
 
+// No part of the program replaces or removes a file.
+claim never uses files except [files.read, io.make_folders, io.save_new]
+
 // Tie and dye threads, and tend the loom that weaves them.
 data Options {
   folder: cli.File?,  // where lengths are saved, which is ./cloth if you don't say

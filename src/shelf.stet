@@ -41,6 +41,17 @@ pub fn Shelf.current(self) -> read Length? { @lengths.get(@selected) }
 pub fn Shelf.save(edit self, index: Size, folder: Path) -> Text {
   require index < @lengths.size
 
+  // It saves the length that was asked for, and only if that has no file yet.
+  spec asked = (old @lengths)[index]
+  claim before storage.save(_, cloth) { cloth == asked.cloth.value and asked.saved_as is none }
+
+  // A length is marked as saved only once it has been.
+  claim every at, was in old @lengths {
+    @lengths[at].saved_as == was.saved_as or (at == index and storage.save returned _)
+  }
+
+  claim if succeeds { @lengths[index].saved_as == result }
+
   edit length = @lengths[index]
   name = length.saved_as else storage.save(folder, length.cloth)
   length.saved_as = name

@@ -24,6 +24,10 @@ pub fn save(folder: Path, cloth: Cloth) -> Text {
   // Nothing that's already there is replaced or removed.
   claim never uses files except [files.read, io.make_folders, io.save_new]
 
+  // It writes this length and nothing else, and doesn't say that it has unless it has.
+  claim before io.save_new(_, written, _) { written == encode(cloth).bytes }
+  claim if succeeds { io.save_new returned _ }
+
   io.make_folders(folder)
   taken = Set.of(io.list_names(folder))
   contents = encode(cloth)
@@ -48,7 +52,7 @@ pub fn load(folder: Path) -> Contents {
   // Shorter names come first, which puts length-999 before length-1000.
   for file in files.sorted_by(file => file.size) {
     name = file.strip_suffix(extension) else continue
-    cloth = read_length("{folder}/{file}") catch e {
+    cloth = decode(io.read("{folder}/{file}")) catch e {
       contents.problems.push(match e {
         io.Error(problem) => "{problem}"
         json.Error(problem) => "{file}: {problem}"
@@ -64,8 +68,15 @@ pub fn load(folder: Path) -> Contents {
   contents
 }
 
-fn read_length(path: Path) -> Cloth {
-  cloth = json.decode_saved<Cloth>(io.read(path))
+fn decode(contents: [u8]) -> Cloth {
+  // Every length that can be saved comes back exactly, and no unfinished one gets in.
+  claim every length: Cloth {
+    if length.is_finished() and contents == encode(length).bytes { succeeds and result == length }
+  }
+
+  claim if succeeds { result.is_finished() }
+
+  cloth = json.decode_saved<Cloth>(contents)
   if not cloth.is_finished() { fail Unfinished {} }
   cloth
 }
