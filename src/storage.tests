@@ -1,6 +1,7 @@
 import sim
 import system { FakeDisk }
 import tasks
+import ./dye { rgb }
 import ./loom { Loom }
 import ./patterns { Pattern }
 
@@ -77,4 +78,65 @@ test "whatever fails, a length is saved whole or not at all, and an earlier one 
   cloths = contents.lengths.map(length => length.cloth)
   expect contents.problems.is_empty()
   expect cloths == [earlier, later] or (not is_saved and cloths == [earlier])
+}
+
+test "a power cut at any point of a save damages nothing, and doesn't stop the next save" {
+  earlier = woven(:rain)
+  later = woven(:blank)
+  _ = save("cloth", earlier)
+  Fs.power_loss_after = each(0..=Fs.changes_tried)
+  is_saved = (save("cloth", later) == "length-002") catch _ { false }
+
+  Disk.restart(each(0..4))
+  last = woven(:arrows)
+  _ = save("cloth", last)
+  contents = load("cloth")
+  cloths = contents.lengths.map(length => length.cloth)
+  expect contents.problems.is_empty()
+  expect cloths == [earlier, later, last] or (not is_saved and cloths == [earlier, last])
+}
+
+test "a save takes the first free name, and the shelf goes by number" {
+  for number in ["1000", "001", "999", "003"] {
+    Fs.write_file("cloth/length-{number}.json", encode(woven(:blank)))
+  }
+
+  expect save("cloth", woven(:rain)) == "length-002"
+  expect load("cloth").lengths.map(length => length.name)
+    == ["length-001", "length-002", "length-003", "length-999", "length-1000"]
+}
+
+test "a name that can't be read is reported, and doesn't hide the lengths after it" {
+  Fs.write_file("cloth/length-001.json/notes.txt", "this one is a folder")
+  expect save("cloth", woven(:rain)) == "length-002"
+  contents = load("cloth")
+  expect contents.lengths.map(length => length.name) == ["length-002"]
+  expect contents.problems.size == 1 and contents.problems[0].contains("length-001.json")
+}
+
+// A file holds no colors. They're worked out again from its recipe and its shifts, so a change to
+// what those mean would alter every length that has been saved, and still pass a round trip.
+test "a file that was saved earlier still gives the same cloth" {
+  bare = "[false{",false".repeat(11)}]"
+  knotted = "[false,true{",false".repeat(10)}]"
+  pick = "[0,0,0,0,0,16,-8{",0".repeat(41)}]"
+  Fs.files["cloth/old.json"] = concat([
+    `{"recipe":{"across":"flat","along":"mirror","baths":[{"dye":"weld","bindings":[`,
+    List.filled(12, bare).join(","),
+    `]},{"dye":"indigo","bindings":[`,
+    "{knotted},{List.filled(11, bare).join(",")}",
+    `]}]},"picks":[`,
+    List.filled(108, pick).join(","),
+    `]}`,
+  ])
+
+  rows = load("cloth").lengths[0].cloth.rows()
+  (cotton, yellow, dark) = (rgb(244, 237, 212), rgb(241, 204, 62), rgb(32, 52, 59))
+  expect rows.map(row => row[3])
+    == List.filled(6, cotton) + List.filled(96, dark) + List.filled(6, cotton)
+
+  // These three were tied. One is in line, the next a pick ahead and the last half a pick behind.
+  expect rows[5][4..7] == [cotton, yellow, cotton]
+  expect rows[10][4..7] == [dark, dark, rgb(137, 128, 61)]
+  expect rows[101][4..7] == [yellow, cotton, yellow]
 }
