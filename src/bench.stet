@@ -41,6 +41,25 @@ pub fn Bench.choose_bath(edit self, steps: i8) {
 }
 
 pub fn Bench.apply(edit self, change: Edit) {
+  // Tying or untying reaches only the cursor's cell, and only for the chosen bath.
+  spec before = old @draft
+  claim if change is :toggle_binding | :carry(_, _) {
+    @draft.recipe.baths.size == before.recipe.baths.size
+      and every index, bath in @draft.recipe.baths {
+        every stretch in 0..cell_count {
+          every bundle in 0..cell_count {
+            bath.bindings[stretch][bundle] == before.recipe.baths[index].bindings[stretch][bundle]
+              or (index == before.bath and stretch == @stretch and bundle == @bundle)
+          }
+        }
+      }
+  }
+
+  // Space turns its cell over, and a drag copies the cell that it left.
+  spec was_bound = before.current().bindings[old @stretch][old @bundle]
+  claim if change is :toggle_binding { @draft.current().bindings[@stretch][@bundle] != was_bound }
+  claim if change is :carry(_, _) { @draft.current().bindings[@stretch][@bundle] == was_bound }
+
   var recipe = @draft.recipe, at = @draft.bath
   is_bound = @draft.current().bindings[@stretch][@bundle]
   match change {

@@ -94,3 +94,29 @@ type Height = Int where 22 <= it <= 60
 test "the preview is true to any recipe" (recipe: Recipe, cursor: (Cell, Cell), height: Height) {
   expect_true_preview(recipe, cursor, height)
 }
+
+// Returns the recipe that goes to the loom after these keys, which start at the second of 5 baths.
+fn sent_after(keys: Str) -> Recipe {
+  var player = at_bench(speckled(), (0, 0), :shades, (80, 24))
+  _ = player.press("]{keys}\r")
+  player.app.loom.waiting[0]
+}
+
+test "each key changes the chosen bath, and leaves the others in their order" {
+  [a, b, c, d, e] = speckled().baths else panic("it has five baths")
+  expect sent_after("<").baths == [b, a, c, d, e]
+  expect sent_after(">>").baths == [a, c, d, b, e]
+  expect sent_after("x").baths == [a, c, d, e]
+  expect sent_after("[[x").baths == [a, b, c, d]
+  expect sent_after("a").baths == [a, b, Bath { ..b, dye: :weld }, c, d, e]
+  expect sent_after("d").baths == [a, Bath { ..b, dye: :weld }, c, d, e]
+  expect sent_after("D").baths == [a, Bath { ..b, dye: :indigo }, c, d, e]
+  expect sent_after("c").baths == [a, Bath { ..b, bindings: [[false; 12]; 12] }, c, d, e]
+  expect sent_after("ci").baths == [a, Bath { ..b, bindings: [[true; 12]; 12] }, c, d, e]
+  expect sent_after("ii") == speckled()
+}
+
+test "f folds across, and g along" {
+  expect sent_after("f") == speckled(across: :flat)
+  expect sent_after("gg") == speckled(along: :mirror)
+}

@@ -86,6 +86,26 @@ test "s saves the newest length, or at the shelf the chosen one, and only once" 
   expect storage.load("cloth").lengths.map(length => length.cloth) == shelved.reversed()
 }
 
+test "away from the shelf, s saves the newest length even if an older one is chosen" {
+  var player = Player()
+  for _ in 0..2 { player.finish_length() }
+  _ = player.press("{back_tab}{up}\ts")
+  expect player.app.shelf.selected == 0
+  expect storage.load("cloth").lengths.map(length => length.cloth)
+    == [player.app.shelf.lengths[1].cloth.value]
+}
+
+test "a length from an earlier run isn't saved again, or asked about" {
+  var player = Player()
+  player.finish_length()
+  _ = player.press("s")
+
+  var later = Player(saved: storage.load("cloth"))
+  expect later.press("s").contains("once it comes off the loom")
+  expect later.press("{back_tab}s").contains("Saved as length-001") and Fs.files.size == 1
+  expect not later.is_asked_at_quit()
+}
+
 test "a length that couldn't be saved stays on the shelf, to be tried again" {
   var player = Player()
   player.wait_for_picks(pick_count)
@@ -158,15 +178,29 @@ test "a terminal that's too small for every thread says so" {
 
 type Step = press(u8) | wait | resize(u8, u8)
 
+// No key or resize touches the cloth, and only Enter at the bench changes the line of warps.
+fn expect_work_is_kept(before: App, after: App, event: tui.Event?) {
+  is_sent = before.room is :bench and before.dialog is none and event is some(:key(:enter, _))
+  var waiting = copy before.loom.waiting
+  if is_sent { waiting.push(before.bench.draft.recipe) }
+  expect after.loom.waiting == waiting and after.loom.cloth == before.loom.cloth
+  expect before.room is :loom or after.loom.tension.loads == before.loom.tension.loads
+  expect after.shelf.lengths.map(length => length.cloth)
+    == before.shelf.lengths.map(length => length.cloth)
+}
+
 test "any keys at any size leave the loom and the shelf sound" (steps: List<Step>) {
   var player = Player()
 
   // The first length is about to come off the loom.
   for _ in 0..70 { player.app.weave() }
   for step in steps {
+    before = copy player.app
+    var event: tui.Event? = none
     match step {
       :press(choice) => {
         events = player.session.active_events()
+        event = events[choice % events.size]
         player.session.send_event(events[choice % events.size])
       }
       :wait => player.wait_for_picks(3)
@@ -174,6 +208,7 @@ test "any keys at any size leave the loom and the shelf sound" (steps: List<Step
     }
 
     _ = player.screen()
+    if step is not :wait { expect_work_is_kept(before, player.app, event) }
     if player.session.has_quit() { break }
   }
 
