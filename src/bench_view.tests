@@ -120,3 +120,16 @@ test "f folds across, and g along" {
   expect sent_after("f") == speckled(across: :flat)
   expect sent_after("gg") == speckled(along: :mirror)
 }
+
+test "the list of baths gives each its own number and dye as it scrolls" {
+  baths = speckled().baths
+  var player = at_bench(speckled(), (0, 0), exact, (80, 22))
+  for index, bath in baths {
+    line = player.screen()
+        .lines()
+        .find_where(line => line.contains("▸ ● {index + 1}. {bath.dye.name}"))
+      else panic("the chosen bath isn't listed")
+    expect from_screen(player.glyphs()[line][3].style.color) == bath.dye.color
+    _ = player.press("]")
+  }
+}

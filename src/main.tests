@@ -62,3 +62,12 @@ test "it says so if the folder isn't one" {
   Fs.files["cloth"] = []
   expect main() == 1 and Log.lines.any(line => line.contains("can't read the saved lengths"))
 }
+
+test "cloth is drawn in color unless the user has turned that off" {
+  run_as_written()
+  has_color = each(true, false)
+  Env.vars["TERM"] = "xterm-256color"
+  if not has_color { Env.vars["NO_COLOR"] = "1" }
+  Stdin.after(1s, "q")
+  expect main() == 0 and Stdout.out.contains("▀") == has_color
+}

@@ -24,3 +24,7 @@ test "without color, a dyed thread is darker" {
 test "with 256 colors, plain cloth is all one color" {
   expect drawn(ink_for(:ansi256)).runs()[0].size == 3
 }
+
+test "with 16 colors or none, cloth is drawn in shades" {
+  expect ink_for(each(ColorSupport.ansi16, :no_color, :plain)) == :shades
+}

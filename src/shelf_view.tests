@@ -71,3 +71,20 @@ test "an empty shelf has no recipe to take" {
   expect player.press("{back_tab}jkl\rs").contains("Nothing has come off the loom yet.")
   expect Fs.files.is_empty()
 }
+
+test "the shelf opens at the newest length, and lists which ones are saved" {
+  var player = at_loom(24)
+  for _ in 0..3 { _ = player.weave_length("") }
+  lines = player.press("{back_tab}s").lines()[1..4]
+  expect lines.map(line => line.first_bytes(16).trim()) == ["unsaved 1", "unsaved 2", "length-001"]
+}
+
+test "after a restart, Enter takes a saved length's own recipe to the bench" {
+  var player = at_loom(24)
+  _ = player.weave_length("")
+  _ = player.press("s")
+
+  var later = Player(saved: storage.load("cloth"))
+  _ = later.press("{back_tab}\r")
+  expect later.app.bench.draft.recipe == speckled(:repeat_four, :flat)
+}
