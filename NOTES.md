@@ -21,5 +21,5 @@
 - Away from the shelf, `s` saves the length that was finished last. A length is saved only once, as the first free name from length-001.json on.
 - The shelf starts with every .json file in the folder. If the folder is there but can't be listed, the program exits with 1.
 - The shelf calls a length feathered, blurred, misty or wild, by how far its threads strayed on average.
-- `q` asks first if there's an unsaved length, or a recipe of your own that hasn't been woven. Ctrl-C and signals don't ask, and save nothing.
+- `q` asks first if there's an unsaved length, or a recipe of your own that hasn't been woven. That includes one that a recipe from the book or the shelf has replaced on the bench, but not an earlier draft that you went on to edit. Ctrl-C and signals don't ask, and save nothing.
 - With 16 colors or none, cloth is drawn in shades of gray.

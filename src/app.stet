@@ -158,6 +158,7 @@ pub fn App.unsaved_work(self) -> List<Text> {
   claim result.is_empty()
     == ((every length in @shelf.lengths { length.saved_as is not none })
       and @has_record_of(@bench.draft.recipe)
+      and (every recipe in @bench.set_aside() { @has_record_of(recipe) })
       and @has_record_of(@loom.cloth.recipe)
       and (every recipe in @loom.waiting { @has_record_of(recipe) }))
 
@@ -168,9 +169,10 @@ pub fn App.unsaved_work(self) -> List<Text> {
   }
 
   // The book's patterns are there at every start, and a shelved recipe is covered above.
-  is_new = (@loom.waiting + [@loom.cloth.recipe, @bench.draft.recipe]).any(recipe => {
-    not Pattern.all.any(pattern => pattern.recipe() == recipe)
-      and not @shelf.lengths.any(length => length.cloth.recipe == recipe)
+  book = Pattern.all.map(pattern => pattern.recipe())
+  unwoven = @loom.waiting + [@loom.cloth.recipe, @bench.draft.recipe] + @bench.set_aside()
+  is_new = unwoven.any(recipe => {
+    not book.has(recipe) and not @shelf.lengths.any(length => length.cloth.recipe == recipe)
   })
 
   if is_new { work.push("a recipe that hasn't been woven yet") }

@@ -5,12 +5,15 @@ import ./recipe { Bath, Recipe, no_bindings }
 // A recipe, and which of its baths the frame shows the bindings for.
 pub data Draft { recipe: Recipe, bath: Size } where bath < recipe.baths.size
 
+// A draft is set aside when another recipe takes its place, as opposed to being edited further.
+data Earlier { draft: Frozen<Draft>, is_set_aside: Bool }
+
 // `bundle` and `stretch` are the cursor, and `history` has the drafts that undo goes back to.
 pub type Bench {
   pub readonly draft: Draft,
   pub readonly bundle: Cell = 0,
   pub readonly stretch: Cell = 0,
-  history: List<Frozen<Draft>> = [],
+  history: List<Earlier> = [],
 }
 
 pub type Edit =
@@ -60,6 +63,13 @@ pub fn Bench.apply(edit self, change: Edit) {
   claim if change is :toggle_binding { @draft.current().bindings[@stretch][@bundle] != was_bound }
   claim if change is :carry(_, _) { @draft.current().bindings[@stretch][@bundle] == was_bound }
 
+  // A recipe that another replaces isn't forgotten.
+  claim if change is :start_from(other) and other != before.recipe {
+    @set_aside() == (old self).set_aside() + [before.recipe]
+  } else {
+    @set_aside() == (old self).set_aside()
+  }
+
   var recipe = @draft.recipe, at = @draft.bath
   is_bound = @draft.current().bindings[@stretch][@bundle]
   match change {
@@ -91,12 +101,20 @@ pub fn Bench.apply(edit self, change: Edit) {
     :start_from(other) => (recipe, at) = (other, 0)
   }
 
-  if recipe != @draft.recipe { @history.push(Frozen.of(@draft)) }
+  if recipe != @draft.recipe {
+    @history.push(Earlier { draft: Frozen.of(@draft), is_set_aside: change is :start_from(_) })
+  }
+
   @draft = Draft { recipe, bath: at }
 }
 
 // Returns false if there's nothing to undo.
 pub fn Bench.undo(edit self) -> Bool {
-  @draft = (@history.pop() else return false).into_owned()
+  @draft = (@history.pop() else return false).draft.into_owned()
   true
+}
+
+// Returns the recipes that others have replaced, which only undo can bring back.
+pub fn Bench.set_aside(self) -> List<Recipe> {
+  @history.filter(earlier => earlier.is_set_aside).map(earlier => earlier.draft.recipe)
 }

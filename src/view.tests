@@ -273,3 +273,21 @@ test "no width of terminal cuts a thread off" {
     }
   }
 }
+
+test "q asks about a recipe that one from the book or the shelf has replaced on the bench" {
+  var player = Player()
+  player.finish_length()
+  _ = player.press("s\t " + each("p", "pp", "\t\r"))
+  expect player.is_asked_at_quit()
+}
+
+test "q doesn't ask about the earlier drafts of a recipe that was woven and saved" {
+  var player = Player()
+  _ = player.press("\t puf\rp")
+  for _ in 0..2 {
+    player.finish_length()
+    _ = player.press("s")
+  }
+
+  expect not player.is_asked_at_quit()
+}
