@@ -79,10 +79,13 @@ test "the shelf opens at the newest length, and lists which ones are saved" {
   expect lines.map(line => line.first_bytes(16).trim()) == ["unsaved 1", "unsaved 2", "length-001"]
 }
 
-test "after a restart, Enter takes a saved length's own recipe to the bench" {
+test "Enter takes a length's own recipe to the bench, before it's saved and after a restart" {
   var player = at_loom(24)
-  _ = player.weave_length("")
-  _ = player.press("s")
+
+  // Another recipe follows it onto the loom.
+  _ = player.weave_length("\t\r")
+  _ = player.press("\t\rs")
+  expect player.app.bench.draft.recipe == speckled(:repeat_four, :flat)
 
   var later = Player(saved: storage.load("cloth"))
   _ = later.press("{back_tab}\r")
