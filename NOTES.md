@@ -2,6 +2,7 @@
 
 ## Open questions
 - The spec's loom "keeps working", but it doesn't say on what once it has woven all that was sent. Here it weaves a fresh warp from the last recipe, and it can't be stopped.
+- If the disk fails at the very end of a save, the program says "Not saved" although a whole file may be there, and trying again makes a second copy. Should it tidy that up? Here it doesn't, since it can't trust the first copy and never removes a file.
 
 ## Rules that must always hold
 1. A stretch of thread takes color only from the baths in which I left it unbound, in the order that I chose.

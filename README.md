@@ -18,14 +18,22 @@ Tab goes from room to room, `-` and `+` set the loom's pace, `s` saves a length,
 For a first cloth of your own, press Tab, and `p` four times for a blank frame. Press Space and drag out a shape, which will stay white. Press `a` for a second bath, untie part of the shape to turn it pale blue, and press Enter.
 
 ## What's proved
-- A stretch of thread takes color from just the baths in which it was unbound, in their order. One that's bound throughout stays undyed.
-- Every prepared thread appears exactly once across the cloth, whatever the folds.
-- Each pick lies further along a thread than the one before, no stretch is jumped over or falls off an end, and a pick shows only the colors of the thread that lies in it.
-- The loom weaves the warps in the order that they were sent, each with the recipe that it was sent with.
-- Changing a weight changes the pull on no threads but its own, and a weight that's uneven can always be moved a stone nearer to even.
-- A length and its recipe read back from their JSON exactly. The compiler checks that saving only ever creates new files.
+Each line ends with where its proof stops. None of them reaches the screen or the keys.
+
+- **Dye.** A stretch of thread takes color from just the baths in which it was unbound, in their order. One that's bound throughout stays undyed. Tying or untying a cell changes no other binding, in that bath or another. What one dip does to a color is only tested.
+- **Threads.** Every prepared thread appears exactly once across the cloth, whatever the folds. Which repeats and mirror images each fold makes is only tested.
+- **Order of colors.** Each pick lies further along a thread than the one before, no stretch is jumped over or falls off an end, and a pick shows only the colors of the thread that lies in it. Each of a thread's colors shows in some pick, to within a seventh of the range of red, green and blue. The exact mix at a soft edge is only tested.
+- **Weaving.** At each pick, every thread creeps toward where its own tension pulls it, and the picks already woven stay as they were. How tension drifts is only tested.
+- **Weights.** Changing a weight changes the pull on no threads but its own, and more stones pull those further, as far as the margin. A weight that's uneven can always be moved a stone nearer to even. The loom never moves a stone by itself, even between lengths. That the keys reach the chosen weight is only tested.
+- **From bench to shelf.** The loom weaves the warps in the order that they were sent, each with the recipe that it was sent with. Every finished length goes to the shelf, which never changes or drops one. That no key disturbs the loom or the shelf some other way is only tested.
+- **Saving.** A save writes the JSON of the length that it's given, which reads back exactly, with its recipe. A length is marked as saved only once that has succeeded. The compiler checks that the whole program only reads files and creates new ones. Which length `s` chooses, and naming and finding the files, are only tested.
+- **Quitting.** The program finds something to lose just when a length is unsaved, or a recipe that's in neither the book nor the shelf is on the bench, replaced there, waiting or on the loom. That `q` then asks, and what it says, are only tested.
 
 ## What's only tested
-How dyes mix, which repeats and mirror images each fold makes, how tension drifts and how far it moves the threads, the bench's edits and undo, the keys, and drawing the cloth on the screen. So are writing and finding the files, including several saves at once, a failing disk and a power cut.
+As well as what's named above:
+- **The screen.** Tests read the colors back, cell by cell, from the loom at every pick, the tying frame at every bath, the preview under every pair of folds, and the shelf as it unrolls and after a restart. They also try each room in shades, with a grain, and at widths from 78 to 135.
+- **The bench's other edits,** and undo.
+- **The disk:** several saves at once, a failing disk, a power cut at each step of a save, and that a file in today's format keeps its colors.
 
-A saved file is checked as it's read. One that's damaged, or in which a thread jumps, is reported and left alone.
+## What's checked as it runs
+A saved file is checked as it's read. One that's malformed or unfinished, or in which a thread jumps, is reported and left alone. There's no checksum, so a change that leaves it a possible length isn't noticed.
