@@ -1,3 +1,4 @@
+import io
 import system { FakeDisk }
 import ./dye { Color }
 import ./loom { Loom }
@@ -90,4 +91,14 @@ test "Enter takes a length's own recipe to the bench, before it's saved and afte
   var later = Player(saved: storage.load("cloth"))
   _ = later.press("{back_tab}\r")
   expect later.app.bench.draft.recipe == speckled(:repeat_four, :flat)
+}
+
+test "s saves a length again if its file has gone" {
+  var player = at_loom(24)
+  _ = player.weave_length(back_tab)
+  expect player.press("s").contains("Saved as length-001")
+  io.remove("cloth/length-001.json")
+  expect player.press("s").contains("Saved as length-001")
+  expect storage.load("cloth").lengths.map(length => length.cloth)
+    == [player.app.shelf.lengths[0].cloth.value]
 }
