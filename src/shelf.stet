@@ -52,6 +52,14 @@ pub fn Shelf.save(edit self, index: Size, folder: Path) -> Text {
 
   claim if succeeds { @lengths[index].saved_as == result }
 
+  // It only gives a name that it has just written this length under, or just read it back from.
+  claim if succeeds {
+    (any storage.save(_, cloth) returned name { name == result and cloth == asked.cloth.value })
+      or (any storage.holds(_, name, cloth) returned true {
+        name == result and cloth == asked.cloth.value
+      })
+  }
+
   edit length = @lengths[index]
   name = length.saved_as else storage.save(folder, length.cloth)
   length.saved_as = name

@@ -102,3 +102,33 @@ test "s saves a length again if its file has gone" {
   expect storage.load("cloth").lengths.map(length => length.cloth)
     == [player.app.shelf.lengths[0].cloth.value]
 }
+
+// What the player does at the shelf, and what someone else does to its folder meanwhile.
+type Nth = Int where 0 <= it < 3
+type Meddling = save(Nth) | remove(Nth) | damage(Nth) | rename(Nth, Nth)
+
+fn file_for(number: Nth) -> Path { "cloth/length-00{number + 1}.json" }
+
+test "whatever happens to the folder, s leaves its length in the file it names" (
+  steps: List<Meddling>,
+) {
+  var player = at_loom(24)
+  for _ in 0..3 * pick_count { player.app.weave() }
+  _ = player.press("{back_tab}sksks")
+  for step in steps {
+    match step {
+      :remove(number) => io.remove(file_for(number))
+      :damage(number) => io.save(file_for(number), "[")
+      :rename(from, to) => if io.exists(file_for(from)) { io.rename(file_for(from), file_for(to)) }
+      :save(index) => {
+        screen = player.press("kk{"j".repeat(index)}s")
+        lengths = player.app.shelf.lengths
+        name = lengths[index].saved_as else panic("it isn't marked as saved")
+        expect screen.contains("Saved as {name}")
+        expect storage.load("cloth").lengths
+          .has(storage.SavedLength { name, cloth: lengths[index].cloth.value })
+        expect lengths.count(length => length.saved_as == name) == 1
+      }
+    }
+  }
+}

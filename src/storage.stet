@@ -44,6 +44,13 @@ pub fn save(folder: Path, cloth: Cloth) -> Text {
   }
 }
 
+// Whether the file of that name would give this length back now. One that can't be read wouldn't.
+pub fn holds(folder: Path, name: Str, cloth: Cloth) -> Bool {
+  claim if result { decode returned cloth }
+
+  (decode(io.read("{folder}/{name}{extension}")) == cloth) catch _ { false }
+}
+
 // A folder that doesn't exist yet is empty. This fails if the folder can't be listed.
 pub fn load(folder: Path) -> Contents {
   files = io.list_names(folder) catch io.Error { reason: :missing, .. } { return Contents {} }
