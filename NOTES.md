@@ -19,7 +19,7 @@
 - A recipe has at least one bath, and there's no upper limit. A new bath starts with the bindings of the one that was chosen.
 - A weight has 1 to 9 stones, and stays as it is from one length to the next.
 - A warp that's sent waits until the length on the loom is finished. Only a finished length can be saved.
-- Away from the shelf, `s` saves the length that was finished last. A length is saved only once, as the first free name from length-001.json on.
+- Away from the shelf, `s` saves the length that was finished last. A length is saved as the first free name from length-001.json on, and again only if its file has gone, has changed or can't be read. The shelf calls a length unsaved again once another has taken its name.
 - The shelf starts with every .json file in the folder. If the folder is there but can't be listed, the program exits with 1.
 - The shelf calls a length feathered, blurred, misty or wild, by how far its threads strayed on average.
 - `q` asks first if there's an unsaved length, or a recipe of your own that hasn't been woven. That includes one that a recipe from the book or the shelf has replaced on the bench, but not an earlier draft that you went on to edit. Ctrl-C and signals don't ask, and save nothing.

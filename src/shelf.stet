@@ -37,19 +37,18 @@ pub fn Shelf.select(edit self, index: Int) {
 // Returns none if the shelf is empty.
 pub fn Shelf.current(self) -> read Length? { @lengths.get(@selected) }
 
-// Saves a length unless it's saved already, and returns its name.
+// Saves a length unless its file still holds it, and returns its name.
 pub fn Shelf.save(edit self, index: Size, folder: Path) -> Text {
   require index < @lengths.size
 
-  // It saves the length that was asked for, and only if that has no file yet.
+  // It saves the length that was asked for, and only if that has no file.
   spec asked = (old @lengths)[index]
-  claim before storage.save(_, cloth) { cloth == asked.cloth.value and asked.saved_as is none }
-
-  // A length is marked as saved only once it has been.
-  claim every at, was in old @lengths {
-    @lengths[at].saved_as == was.saved_as or (at == index and storage.save returned _)
+  claim before storage.save(_, cloth) {
+    cloth == asked.cloth.value and (asked.saved_as is none or storage.holds returned false)
   }
 
+  // A length is marked as saved only once it has been, and not after a save of it has failed.
+  claim if fails { @lengths[index].saved_as is none }
   claim if succeeds { @lengths[index].saved_as == result }
 
   // It only gives a name that it has just written this length under, or just read it back from.
@@ -60,9 +59,25 @@ pub fn Shelf.save(edit self, index: Size, folder: Path) -> Text {
       })
   }
 
-  edit length = @lengths[index]
-  name = length.saved_as else storage.save(folder, length.cloth)
-  length.saved_as = name
+  // Another length loses its name only if this one has taken it.
+  claim every at, was in old @lengths {
+    at == index
+      or @lengths[at].saved_as == was.saved_as
+      or (succeeds and was.saved_as == result and @lengths[at].saved_as is none)
+  }
+
+  cloth = @lengths[index].cloth
+  if @lengths[index].saved_as is some(name) and storage.holds(folder, name, cloth) { return name }
+
+  @lengths[index].saved_as = none
+  name = storage.save(folder, cloth)
+
+  // The name was free, so any length that had it has lost its file.
+  for edit length in @lengths {
+    if length.saved_as == name { length.saved_as = none }
+  }
+
+  @lengths[index].saved_as = name
   name
 }
 

@@ -103,6 +103,16 @@ test "s saves a length again if its file has gone" {
     == [player.app.shelf.lengths[0].cloth.value]
 }
 
+test "q asks about a length whose file has gone, if it couldn't be saved again" {
+  var player = at_loom(24)
+  _ = player.weave_length(back_tab)
+  _ = player.press("s")
+  io.remove("cloth/length-001.json")
+  Fs.free_bytes = 0
+  expect player.press("s").contains("Not saved")
+  expect player.press("q").contains("1 unsaved length")
+}
+
 // What the player does at the shelf, and what someone else does to its folder meanwhile.
 type Nth = Int where 0 <= it < 3
 type Meddling = save(Nth) | remove(Nth) | damage(Nth) | rename(Nth, Nth)
