@@ -291,3 +291,19 @@ test "q doesn't ask about the earlier drafts of a recipe that was woven and save
 
   expect not player.is_asked_at_quit()
 }
+
+test "u isn't offered as the way back from a recipe that was on the bench already" {
+  var player = Player()
+  _ = player.press("\t \r")
+  for _ in 0..2 { player.finish_length() }
+  expect not player.press("\t\r").contains("Press u to go back")
+}
+
+test "s isn't offered for a new length while it would save an older one" {
+  var player = Player()
+  player.finish_length()
+  _ = player.press("{back_tab}s")
+  player.finish_length()
+  expect player.screen().contains("A length has come off the loom")
+  expect not player.screen().contains("where s saves it")
+}
