@@ -307,3 +307,40 @@ test "s isn't offered for a new length while it would save an older one" {
   expect player.screen().contains("A length has come off the loom")
   expect not player.screen().contains("where s saves it")
 }
+
+// These are the steps that bring up a notice, or change what its key would do.
+type Errand = next_room | choose_older | tie | pattern | enter | hurry | finish_length
+
+test "a key that a notice offers does what the notice says" {
+  var player = Player()
+  for _ in 0..2 * pick_count { player.app.weave() }
+  _ = player.press("+" + each("", "\t", back_tab))
+  for errand in [each(Errand.all), each(Errand.all), each(Errand.all)] {
+    player.app.notice.clear()
+    before = copy player.app
+    _ = player.press(match errand {
+      :next_room => "\t"
+      :choose_older => "k"
+      :tie => " "
+      :pattern => "p"
+      :enter => "\r"
+      :hurry => "+"
+      :finish_length => {
+        for _ in 0..pick_count { player.app.weave() }
+        ""
+      }
+    })
+
+    notice = player.app.notice
+    var obeyed = copy player.app
+    if notice.contains("u to go back") {
+      expect obeyed.bench.undo() and obeyed.bench.draft == before.bench.draft
+    } else if notice.contains("s saves it") {
+      obeyed.save("cloth")
+      expect obeyed.shelf.lengths[before.shelf.lengths.size].saved_as is not none
+    } else if notice.contains("+ hurries") {
+      obeyed.change_pace(1)
+      expect obeyed.pace.pick_time < before.pace.pick_time
+    }
+  }
+}
