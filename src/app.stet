@@ -84,12 +84,17 @@ pub fn App.weave(edit self) {
   }
 
   @shelf.add(@loom.advance() else return)
-  if @notice.is_empty() {
-    @notice = "A length has come off the loom and onto the shelf, where s saves it."
-  }
 
   // Someone who's looking through the shelf keeps their place.
-  if @room is not :shelf { @shelf.select(@shelf.lengths.size - 1) }
+  newest = @shelf.lengths.size - 1
+  if @room is not :shelf { @shelf.select(newest) }
+
+  if not @notice.is_empty() { return }
+  @notice = if @shelf.selected == newest {
+    "A length has come off the loom and onto the shelf, where s saves it."
+  } else {
+    "A length has come off the loom. To save it, press End and then s."
+  }
 }
 
 pub fn App.move_weight(edit self, steps: i8) { @weight = (@weight + steps).floor_mod(weight_count) }
@@ -106,17 +111,23 @@ pub fn App.undo(edit self) {
   if not @bench.undo() { @notice = "There's nothing to undo." }
 }
 
+// A recipe that's on the bench already leaves no step to undo.
+fn App.start_from(edit self, recipe: Recipe, notice: Str) {
+  @notice = if recipe == @bench.draft.recipe { notice } else { "{notice} Press u to go back." }
+  @bench.apply(:start_from(recipe))
+}
+
 pub fn App.next_pattern(edit self) {
   @pattern = @pattern.next()
-  @bench.apply(:start_from(@pattern.recipe()))
-  @notice = "From the pattern book: {@pattern.name}. Press u to go back."
+  @start_from(@pattern.recipe(), "From the pattern book: {@pattern.name}.")
 }
 
 pub fn App.send_draft(edit self) {
   claim @warps() == (old self).warps() + [old @bench.draft.recipe]
 
   @loom.send(@bench.draft.recipe)
-  @notice = "Dyed and sent. It's number {@loom.waiting.size} in line, and + hurries the loom."
+  hint = if @pace is :racing { "" } else { ", and + hurries the loom" }
+  @notice = "Dyed and sent. It's number {@loom.waiting.size} in line{hint}."
 }
 
 pub fn App.unroll(edit self, steps: i8) {
@@ -125,9 +136,8 @@ pub fn App.unroll(edit self, steps: i8) {
 
 pub fn App.reuse_recipe(edit self) {
   length = @shelf.current() else return
-  @bench.apply(:start_from(length.cloth.recipe))
+  @start_from(copy length.cloth.recipe, "That length's recipe is on the bench.")
   @room = :bench
-  @notice = "That length's recipe is on the bench. Press u to go back."
 }
 
 // At the shelf this saves the chosen length, and anywhere else the one that was finished last.

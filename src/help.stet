@@ -44,7 +44,7 @@ pub fn show() -> Bool {
 
     heading("Shelf")
     show_hints([
-      ("↑↓", "choose a length"),
+      ("↑↓ Home End", "choose"),
       ("←→", "unroll it"),
       ("Enter", "take its recipe to the bench"),
     ])

@@ -306,6 +306,8 @@ test "s isn't offered for a new length while it would save an older one" {
   player.finish_length()
   expect player.screen().contains("A length has come off the loom")
   expect not player.screen().contains("where s saves it")
+  expect player.screen().contains("press End and then s")
+  expect player.press("\x1b[Fs").contains("Saved as length-002")
 }
 
 // These are the steps that bring up a notice, or change what its key would do.
