@@ -55,6 +55,12 @@ test "unrolling shows every pick as it was woven, from the first to the last" {
   expect seen == 108
 }
 
+test "a length that nearly fits moves at the first press" {
+  var player = at_loom(56)
+  top = player.weave_length(back_tab)
+  expect player.picks_after("l") != top
+}
+
 test "a length is shown with its own recipe, and not the bench's" {
   var player = at_loom(24)
   _ = player.weave_length(back_tab)
