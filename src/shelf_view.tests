@@ -61,6 +61,23 @@ test "a length that nearly fits moves at the first press" {
   expect player.picks_after("l") != top
 }
 
+test "at any height, each press unrolls a length further until its end is in sight" {
+  var player = at_loom(24)
+  _ = player.weave_length(back_tab + "l".repeat(each(0, 3, 9)))
+  player.session.resize((80, each(22..=58)))
+  rows = player.app.shelf.lengths[0].cloth.rows()
+  var shown = picks_in(player.glyphs())
+  top = rows.first_items(shown.size)
+  for (key, end) in [("h", top), ("l", rows.last_items(shown.size)), ("h", top)] {
+    for _ in 0..=max_unrolled {
+      before = replace(edit shown, player.picks_after(key))
+      expect (shown == before) == (before == end)
+    }
+
+    expect shown == end
+  }
+}
+
 test "a length is shown with its own recipe, and not the bench's" {
   var player = at_loom(24)
   _ = player.weave_length(back_tab)
