@@ -26,10 +26,6 @@ const head_start = margin + 30
 
 const first_pattern = Pattern.lozenges
 
-// A length on the shelf is unrolled from its top to its bottom in this many moves.
-pub const max_unrolled = 6
-type Unrolled = Int where 0 <= it <= max_unrolled
-
 pub type Dialog = help | quit
 
 pub data App {
@@ -40,7 +36,7 @@ pub data App {
   bench: Bench,
   pattern: Pattern = first_pattern,  // the page that the pattern book is open at
   shelf: Shelf,
-  unrolled: Unrolled = 0,
+  unrolled: Size = 0,  // how many lines of the shelf's length have gone off the top
   notice: Text = "",
   dialog: Dialog? = none,
 }
@@ -128,10 +124,6 @@ pub fn App.send_draft(edit self) {
   @loom.send(@bench.draft.recipe)
   hint = if @pace is :racing { "" } else { ", and + hurries the loom" }
   @notice = "Dyed and sent. It's number {@loom.waiting.size} in line{hint}."
-}
-
-pub fn App.unroll(edit self, steps: i8) {
-  if Unrolled.of(@unrolled + steps) is some(unrolled) { @unrolled = unrolled }
 }
 
 pub fn App.reuse_recipe(edit self) {

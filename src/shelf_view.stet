@@ -1,25 +1,20 @@
 // The shelf's room: the finished lengths, with the chosen one unrolled beside its recipe.
 import extra/term_ui as ui
 import extra/tui { Run }
-import ./app { App, max_unrolled }
+import ./app { App }
 import ./cloth { Cloth, pick_count }
 import ./keys { is_typed, pressed_step, show_hints }
 import ./loom_view { loom_width }
 import ./picture { Ink, muted, put_cloth, side_width, strong, swatch, wood }
 import ./recipe { Recipe }
 
-pub fn show(edit app: App, ink: Ink) {
-  handle_keys(edit app)
-  ui.row(height: :fill, gap: 2, () => {
-    length =
-      app.shelf.current() else return ui.text("Nothing has come off the loom yet.", style: muted)
-    cloth = length.cloth
-    ui.column(width: :fixed(side_width), gap: 1, () => {
-      show_list(edit app)
-      ui.column(height: :at_most(10), () => show_recipe(cloth.recipe))
-    })
+const lines_per_length = pick_count / 2
+const lines_per_press = 6
 
-    show_cloth(cloth, app.unrolled, ink)
+pub fn show(edit app: App, ink: Ink) {
+  ui.with_size((_, height) => {
+    handle_keys(edit app, height)
+    ui.row(height: :fill, gap: 2, () => show_lengths(edit app, ink))
   })
 
   show_hints([
@@ -29,13 +24,30 @@ pub fn show(edit app: App, ink: Ink) {
   ])
 }
 
-fn handle_keys(edit app: App) {
+fn handle_keys(edit app: App, height: Size) {
   if pressed_step() is some((across, down)) {
     app.shelf.select(app.shelf.selected + down)
-    app.unroll(across)
+    app.unrolled = top_line(top_line(app.unrolled, height) + across * lines_per_press, height)
   }
 
   if ui.is_pressed(:enter) { app.reuse_recipe() }
+}
+
+// Returns the first line that's in sight. A length stops unrolling at either of its ends.
+fn top_line(unrolled: Int, height: Size) -> Size {
+  unrolled.clamp(0, max(lines_per_length - height, 0))
+}
+
+fn show_lengths(edit app: App, ink: Ink) {
+  length =
+    app.shelf.current() else return ui.text("Nothing has come off the loom yet.", style: muted)
+  cloth = length.cloth
+  ui.column(width: :fixed(side_width), gap: 1, () => {
+    show_list(edit app)
+    ui.column(height: :at_most(10), () => show_recipe(cloth.recipe))
+  })
+
+  show_cloth(cloth, app.unrolled, ink)
 }
 
 fn show_list(edit app: App) {
@@ -64,13 +76,12 @@ fn show_recipe(recipe: Recipe) {
 // The edge beside the cloth marks which part of it is in sight.
 fn show_cloth(cloth: Cloth, unrolled: Size, ink: Ink) {
   ui.canvas(width: :fixed(loom_width), (edit frame) => {
-    total = pick_count / 2
-    count = min(frame.rows, total)
-    first = (total - count) * unrolled / max_unrolled
+    count = min(frame.rows, lines_per_length)
+    first = top_line(unrolled, frame.rows)
     put_cloth(edit frame, 1, 0, cloth.rows()[2 * first..2 * (first + count)], ink)
-    if count == total { return }
+    if count == lines_per_length { return }
     for row in 0..count {
-      is_in_sight = first <= row * total / count < first + count
+      is_in_sight = first <= row * lines_per_length / count < first + count
       frame.put(
         loom_width - 1,
         row,

@@ -36,12 +36,15 @@ test "a length looks the same on the loom, on the shelf, and after a restart" {
   expect later.picks_after(back_tab) == second and later.picks_after("k") == first
 }
 
+// This many presses unroll a whole length, even on the shortest terminal.
+const most_presses = 6
+
 test "unrolling shows every pick as it was woven, from the first to the last" {
   height = each(22, 23, 40, 56, 57)
   var player = at_loom(height), top = 0, seen = 0
   var shown = player.weave_length("kkk{back_tab}")
   rows = player.app.shelf.lengths[0].cloth.rows()
-  for _ in 0..=max_unrolled {
+  for _ in 0..=most_presses {
     expect shown.size == 2 * (height - 3)
 
     // No view starts above the top of the last one, or leaves a gap after its bottom.
@@ -69,7 +72,7 @@ test "at any height, each press unrolls a length further until its end is in sig
   var shown = picks_in(player.glyphs())
   top = rows.first_items(shown.size)
   for (key, end) in [("h", top), ("l", rows.last_items(shown.size)), ("h", top)] {
-    for _ in 0..=max_unrolled {
+    for _ in 0..=most_presses {
       before = replace(edit shown, player.picks_after(key))
       expect (shown == before) == (before == end)
     }
