@@ -346,3 +346,9 @@ test "a key that a notice offers does what the notice says" {
     }
   }
 }
+
+test "u isn't still offered as the way back once it has gone back" {
+  var player = Player()
+  expect player.press("\t p").contains("Press u to go back")
+  expect not player.press("u").contains("Press u to go back")
+}
