@@ -311,39 +311,45 @@ test "s isn't offered for a new length while it would save an older one" {
 }
 
 // These are the steps that bring up a notice, or change what its key would do.
-type Errand = next_room | choose_older | tie | pattern | enter | hurry | finish_length
+type Errand = next_room | choose_older | tie | undo | pattern | enter | hurry | finish_length
 
-test "a key that a notice offers does what the notice says" {
+test "for as long as a notice offers a key, that key does what the notice says" {
   var player = Player()
   for _ in 0..2 * pick_count { player.app.weave() }
   _ = player.press("+" + each("", "\t", back_tab))
-  for errand in [each(Errand.all), each(Errand.all), each(Errand.all)] {
-    player.app.notice.clear()
-    before = copy player.app
+  var way_back = player.app.bench.draft
+  for _ in 0..each(1..=3) {
+    errand = each(Errand.all)
+    before = player.app.bench.draft
     _ = player.press(match errand {
       :next_room => "\t"
       :choose_older => "k"
       :tie => " "
+      :undo => "u"
       :pattern => "p"
       :enter => "\r"
       :hurry => "+"
       :finish_length => {
+        // A length is only announced if no other notice is up.
+        player.app.notice.clear()
         for _ in 0..pick_count { player.app.weave() }
         ""
       }
     })
 
-    notice = player.app.notice
-    var obeyed = copy player.app
-    if notice.contains("u to go back") {
-      expect obeyed.bench.undo() and obeyed.bench.draft == before.bench.draft
-    } else if notice.contains("s saves it") {
-      obeyed.save("cloth")
-      expect obeyed.shelf.lengths[before.shelf.lengths.size].saved_as is not none
-    } else if notice.contains("+ hurries") {
-      obeyed.change_pace(1)
-      expect obeyed.pace.pick_time < before.pace.pick_time
-    }
+    if errand is :pattern | :enter and player.app.bench.draft != before { way_back = before }
+  }
+
+  screen = player.screen()
+  if screen.contains("u to go back") {
+    expect player.app.bench.undo() and player.app.bench.draft == way_back
+  } else if screen.contains("A length has come off") {
+    _ = player.press(if screen.contains("End and then s") { "\x1b[Fs" } else { "s" })
+    expect player.app.shelf.lengths.last() is some(newest) and newest.saved_as is not none
+  } else if screen.contains("+ hurries") {
+    pick_time = player.app.pace.pick_time
+    _ = player.press("+")
+    expect player.app.pace.pick_time < pick_time
   }
 }
 
