@@ -1,5 +1,5 @@
 // The whole workshop's state. This module knows nothing about the screen.
-import ./bench { Bench }
+import ./bench { Bench, Edit }
 import ./cloth { margin, pick_count }
 import ./loom { Loom }
 import ./patterns { Pattern }
@@ -28,6 +28,9 @@ const first_pattern = Pattern.lozenges
 
 pub type Dialog = help | quit
 
+// A notice stays up while more keys are pressed, so one that offers a key is worded as it's shown.
+pub type Notice = plain(Text) | recipe_replaced(Text) | sent(place_in_line: Size) | length_finished
+
 pub data App {
   room: Room = :loom,
   loom: Loom,
@@ -37,7 +40,7 @@ pub data App {
   pattern: Pattern = first_pattern,  // the page that the pattern book is open at
   shelf: Shelf,
   unrolled: Size = 0,  // how many lines of the shelf's length have gone off the top
-  notice: Text = "",
+  notice: Notice? = none,
   dialog: Dialog? = none,
 }
 
@@ -46,12 +49,15 @@ pub fn App.new(seed: u64, saved: storage.Contents) -> App {
     loom: Loom(first_pattern.recipe(), seed),
     bench: Bench(first_pattern.recipe()),
     shelf: Shelf(saved.lengths),
-    notice: "Keep the weights even with the arrows. Tab goes to the dye bench, and ? helps.",
+    notice: :plain(
+      "Keep the weights even with the arrows. Tab goes to the dye bench, and ? helps."
+    ),
   }
 
   for _ in 0..head_start { app.weave() }
   if saved.problems.first() is some(problem) {
-    app.notice = "Left {saved.problems.size.with_noun("file", "files")} off the shelf. {problem}"
+    app.notice =
+      :plain("Left {saved.problems.size.with_noun("file", "files")} off the shelf. {problem}")
   }
 
   app
@@ -82,14 +88,20 @@ pub fn App.weave(edit self) {
   @shelf.add(@loom.advance() else return)
 
   // Someone who's looking through the shelf keeps their place.
-  newest = @shelf.lengths.size - 1
-  if @room is not :shelf { @shelf.select(newest) }
+  if @room is not :shelf { @shelf.select(@shelf.lengths.size - 1) }
+  if @notice is none { @notice = :length_finished }
+}
 
-  if not @notice.is_empty() { return }
-  @notice = if @shelf.selected == newest {
-    "A length has come off the loom and onto the shelf, where s saves it."
-  } else {
-    "A length has come off the loom. To save it, press End and then s."
+// Offers a key only if it would do as the notice says just now.
+pub fn App.wording(self, notice: Notice) -> Text {
+  match notice {
+    :plain(message) => message
+    :recipe_replaced(message) => "{message} Press u to go back."
+    :sent(place) if @pace is :racing => "Dyed and sent. It's number {place} in line."
+    :sent(place) => "Dyed and sent. It's number {place} in line, and + hurries the loom."
+    :length_finished if @length_to_save() == @shelf.lengths.size - 1 =>
+      "A length has come off the loom and onto the shelf, where s saves it."
+    :length_finished => "A length has come off the loom. To save it, press End and then s."
   }
 }
 
@@ -103,13 +115,24 @@ pub fn App.change_room(edit self, steps: i8) {
   @room = Room.all[(Int(@room) + steps).floor_mod(Room.all.size)]
 }
 
+// Once the draft has changed again, u is no longer the way back to a recipe that was replaced.
+fn App.withdraw_way_back(edit self) {
+  if @notice is some(:recipe_replaced(_)) { @notice = none }
+}
+
+pub fn App.edit_draft(edit self, change: Edit) {
+  @withdraw_way_back()
+  @bench.apply(change)
+}
+
 pub fn App.undo(edit self) {
-  if not @bench.undo() { @notice = "There's nothing to undo." }
+  @withdraw_way_back()
+  if not @bench.undo() { @notice = :plain("There's nothing to undo.") }
 }
 
 // A recipe that's on the bench already leaves no step to undo.
-fn App.start_from(edit self, recipe: Recipe, notice: Str) {
-  @notice = if recipe == @bench.draft.recipe { notice } else { "{notice} Press u to go back." }
+fn App.start_from(edit self, recipe: Recipe, message: Str) {
+  @notice = if recipe == @bench.draft.recipe { :plain(message) } else { :recipe_replaced(message) }
   @bench.apply(:start_from(recipe))
 }
 
@@ -122,8 +145,7 @@ pub fn App.send_draft(edit self) {
   claim @warps() == (old self).warps() + [old @bench.draft.recipe]
 
   @loom.send(@bench.draft.recipe)
-  hint = if @pace is :racing { "" } else { ", and + hurries the loom" }
-  @notice = "Dyed and sent. It's number {@loom.waiting.size} in line{hint}."
+  @notice = :sent(@loom.waiting.size)
 }
 
 pub fn App.reuse_recipe(edit self) {
@@ -132,21 +154,24 @@ pub fn App.reuse_recipe(edit self) {
   @room = :bench
 }
 
-// At the shelf this saves the chosen length, and anywhere else the one that was finished last.
+// At the shelf that's the chosen length, and anywhere else the one that was finished last.
+fn App.length_to_save(self) -> Size? {
+  if @room is :shelf and not @shelf.lengths.is_empty() { return @shelf.selected }
+  if @loom.previous is none { none } else { @shelf.lengths.size - 1 }
+}
+
 pub fn App.save(edit self, folder: Path) {
-  is_at_shelf = @room is :shelf and not @shelf.lengths.is_empty()
-  if not is_at_shelf and @loom.previous is none {
-    @notice = "A length can be saved once it comes off the loom."
+  index = @length_to_save() else {
+    @notice = :plain("A length can be saved once it comes off the loom.")
     return
   }
 
-  index = if is_at_shelf { @shelf.selected } else { @shelf.lengths.size - 1 }
   name = @shelf.save(index, folder) catch e {
-    @notice = "Not saved: {e}"
+    @notice = :plain("Not saved: {e}")
     return
   }
 
-  @notice = "Saved as {name}, with its recipe."
+  @notice = :plain("Saved as {name}, with its recipe.")
 }
 
 // Whether a recipe can be had again, from the pattern book or from a length on the shelf.

@@ -56,9 +56,9 @@ pub fn show(edit app: App, ink: Ink) {
 
 fn handle_keys(edit app: App) {
   if pressed_step() is some((across, down)) { app.bench.move_cursor(across, down) }
-  if pressed_shifted_step() is some((across, down)) { app.bench.apply(:carry(across, down)) }
+  if pressed_shifted_step() is some((across, down)) { app.edit_draft(:carry(across, down)) }
   for (key, change) in edit_keys {
-    if is_typed(key) { app.bench.apply(change) }
+    if is_typed(key) { app.edit_draft(change) }
   }
 
   if is_typed('[') { app.bench.choose_bath(-1) }

@@ -92,18 +92,17 @@ fn show_header(app: App) {
 }
 
 fn show_footer(edit app: App) {
-  if app.notice.is_empty() {
-    return show_hints([
-      ("Tab", "next room"),
-      ("s", "save a length"),
-      ("- +", "pace"),
-      ("?", "all keys"),
-      ("q", "quit"),
-    ])
-  }
+  notice = app.notice else return show_hints([
+    ("Tab", "next room"),
+    ("s", "save a length"),
+    ("- +", "pace"),
+    ("?", "all keys"),
+    ("q", "quit"),
+  ])
 
-  ui.text(app.notice, style: Style { color: :cyan })
+  text = app.wording(notice)
+  ui.text(text, style: Style { color: :cyan })
 
   // The timer is named after the notice, so a new notice gets its full time.
-  if ui.after(app.notice, notice_time) { app.notice.clear() }
+  if ui.after(text, notice_time) { app.notice = none }
 }

@@ -331,7 +331,7 @@ test "for as long as a notice offers a key, that key does what the notice says" 
       :hurry => "+"
       :finish_length => {
         // A length is only announced if no other notice is up.
-        player.app.notice.clear()
+        player.app.notice = none
         for _ in 0..pick_count { player.app.weave() }
         ""
       }
