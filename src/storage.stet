@@ -46,7 +46,9 @@ pub fn save(folder: Path, cloth: Cloth) -> Text {
 
 // Whether the file of that name would give this length back now. One that can't be read wouldn't.
 pub fn holds(folder: Path, name: Str, cloth: Cloth) -> Bool {
-  claim if result { decode returned cloth }
+  claim if result {
+    any io.read(_, _) returned contents { decode(contents) returned cloth }
+  }
 
   (decode(io.read("{folder}/{name}{extension}")) == cloth) catch _ { false }
 }
