@@ -1,8 +1,11 @@
 # Notes
 
 ## Open questions
-- The spec's loom "keeps working", but it doesn't say on what once it has woven all that was sent. Here it weaves a fresh warp from the last recipe, and it can't be stopped.
+- The spec's loom "keeps working", but it doesn't say on what once it has woven all that was sent. Here it weaves a fresh warp from the last recipe, and it can't be stopped. So unsaved repeats pile up on the shelf, and `q` asks about them. Should it wait for a new warp instead?
 - If the disk fails at the very end of a save, the program says "Not saved" although a whole file may be there, and trying again makes a second copy. Should it tidy that up? Here it doesn't, since it can't trust the first copy and never removes a file.
+- Should `q` read the saved files back first? Here only `s` does, so if a length's file is removed or damaged while the program runs, `q` doesn't ask about it. Checking would also ask about every file that was moved on purpose.
+- Should Ctrl-C ask as `q` does, and should a signal or a closed terminal save anything? Here they end the program at once, and unsaved work is lost.
+- Should a saved file have a checksum? Here it has none, so a file can be edited by hand, and damage that leaves a possible length isn't noticed.
 
 ## Rules that must always hold
 1. A stretch of thread takes color only from the baths in which I left it unbound, in the order that I chose.
@@ -22,5 +25,7 @@
 - Away from the shelf, `s` saves the length that was finished last. A length is saved as the first free name from length-001.json on, and again only if its file has gone, has changed or can't be read. The shelf calls a length unsaved again once another has taken its name.
 - The shelf starts with every .json file in the folder. If the folder is there but can't be listed, the program exits with 1.
 - The shelf calls a length feathered, blurred, misty or wild, by how far its threads strayed on average.
-- `q` asks first if there's an unsaved length, or a recipe of your own that hasn't been woven. That includes one that a recipe from the book or the shelf has replaced on the bench, but not an earlier draft that you went on to edit. Ctrl-C and signals don't ask, and save nothing.
+- `q` asks first if there's an unsaved length, or a recipe of your own that hasn't been woven. That includes one that a recipe from the book or the shelf has replaced on the bench, but not an earlier draft that you went on to edit.
+- A notice stays for 6 seconds, and offers a key only while that key does what it says. A finished length isn't announced over another notice.
+- The shelf lists a recipe's first 7 baths, and the bench has them all.
 - With 16 colors or none, cloth is drawn in shades of gray.

@@ -27,12 +27,13 @@ Each line ends with where its proof stops. None of them reaches the screen or th
 - **Weights.** Changing a weight changes the pull on no threads but its own, and more stones pull those further, as far as the margin. A weight that's uneven can always be moved a stone nearer to even. The loom never moves a stone by itself, even between lengths. That the keys reach the chosen weight is only tested.
 - **From bench to shelf.** The loom weaves the warps in the order that they were sent, each with the recipe that it was sent with. Every finished length goes to the shelf, which never changes or drops one. That no key disturbs the loom or the shelf some other way is only tested.
 - **Saving.** A save writes the JSON of the length that it's given, which reads back exactly, with its recipe. A length is marked as saved only once that has succeeded. Saving one that's marked already either finds it in a file that's read back, or writes it again. The compiler checks that the whole program only reads files and creates new ones. Which length `s` chooses, and naming and finding the files, are only tested.
-- **Quitting.** The program finds something to lose just when a length is unsaved, or a recipe that's in neither the book nor the shelf is on the bench, replaced there, waiting or on the loom. That `q` then asks, and what it says, are only tested.
+- **Quitting.** The program finds something to lose just when a length isn't marked as saved, or a recipe that's in neither the book nor the shelf is on the bench, replaced there, waiting or on the loom. That `q` then asks, and what it says, are only tested.
 
 ## What's only tested
 As well as what's named above:
 - **The screen.** Tests read the colors back, cell by cell, from the loom at every pick, the tying frame at every bath, the preview under every pair of folds, and the shelf as it unrolls and after a restart. They also try each room in shades, with a grain, and at widths from 78 to 135.
 - **The bench's other edits,** and undo.
+- **Notices:** that a key does what a notice offers it for, for as long as the notice is up.
 - **The disk:** several saves at once, a failing disk, files that are removed, renamed or damaged while the program runs, a power cut at each step of a save, and that a file in today's format keeps its colors.
 
 ## What's checked as it runs
