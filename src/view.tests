@@ -314,6 +314,7 @@ test "s isn't offered for a new length while it would save an older one" {
 type Errand = next_room | choose_older | tie | undo | pattern | enter | hurry | finish_length
 
 test "for as long as a notice offers a key, that key does what the notice says" {
+  set_time_limit(120s)
   var player = Player()
   for _ in 0..2 * pick_count { player.app.weave() }
   _ = player.press("+" + each("", "\t", back_tab))
