@@ -6,6 +6,7 @@ import ./fold { Cell, Fold, cell_count }
 pub type Bindings = [[Bool; cell_count]; cell_count]
 
 pub const no_bindings: Bindings = [[false; cell_count]; cell_count]
+pub const tied_everywhere: Bindings = [[true; cell_count]; cell_count]
 
 pub data Bath { dye: Dye, bindings: Bindings }
 
@@ -22,6 +23,11 @@ pub spec fn after_dips(dyes: [Dye]) -> Color {
 
 // The dyes of the baths in which this stretch of this bundle is unbound.
 pub spec fn dyes_reaching(baths: [Bath], bundle: Cell, stretch: Cell) -> [Dye] {
+  baths.filter(bath => not bath.bindings[stretch][bundle]).map(bath => bath.dye)
+}
+
+// Returns a cell's dips.
+pub fn dips_at(baths: [Bath], bundle: Cell, stretch: Cell) -> List<Dye> {
   baths.filter(bath => not bath.bindings[stretch][bundle]).map(bath => bath.dye)
 }
 
