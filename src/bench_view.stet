@@ -4,11 +4,11 @@ import extra/tui { Frame, Style }
 import ./app { App }
 import ./bench { Bench, Edit }
 import ./cloth { Cloth, margin, picks_per_segment }
-import ./dye { rgb }
+import ./dye { Color, rgb }
 import ./fold { Cell, cell_count }
 import ./keys { is_typed, pressed_shifted_step, pressed_step, show_hints }
 import ./loom_view { loom_width, show_loom }
-import ./picture { Ink, lightness, on_screen, put_cloth, side_width, swatch, wood }
+import ./picture { Ink, lightness, on_screen, put_cloth, shade, side_width, swatch, wood }
 import ./recipe { color_after }
 import ./warp { segment_count, thread_count }
 
@@ -68,41 +68,70 @@ fn handle_keys(edit app: App) {
   if ui.is_pressed(:enter) { app.send_draft() }
 }
 
+// The border is drawn on the same canvas as the cells, since the cursor's pointers can lie on it.
 fn show_frame(bench: Bench, ink: Ink) {
-  title = "Tied for {bench.draft.current().dye.name}"
-  ui.panel(
-    title,
-    height: :fixed(cell_count + 2),
-    border_style: wood,
-    () => ui.canvas((edit frame) => {
-      for stretch in 0..cell_count {
-        for bundle in 0..cell_count { put_cell(edit frame, bench, bundle, stretch, ink) }
-      }
-    }),
-  )
+  ui.canvas(height: :fixed(cell_count + 2), (edit frame) => {
+    put_border(edit frame, "Tied for {bench.draft.current().dye.name}")
+    for stretch in 0..cell_count {
+      for bundle in 0..cell_count { put_cell(edit frame, bench, bundle, stretch, ink) }
+    }
+
+    put_cursor(edit frame, bench, ink)
+  })
+}
+
+fn put_border(edit frame: Frame, title: Str) {
+  edge = "─".repeat(2 * cell_count)
+  frame.put(0, 0, "╭{edge}╮", wood)
+  frame.put(1, 0, " {title} ", wood)
+  for row in 1..=cell_count {
+    frame.put(0, row, "│", wood)
+    frame.put(2 * cell_count + 1, row, "│", wood)
+  }
+
+  frame.put(0, cell_count + 1, "╰{edge}╯", wood)
 }
 
 // A cell has the color that it will have when it comes out of the chosen bath.
+fn cell_color(bench: Bench, bundle: Cell, stretch: Cell) -> Color {
+  color_after(bench.draft.recipe.baths[..bench.draft.bath + 1], bundle, stretch)
+}
+
+fn contrast(color: Color) -> Color {
+  if lightness(color) > 128 { rgb(0, 0, 0) } else { rgb(255, 255, 255) }
+}
+
 fn put_cell(edit frame: Frame, bench: Bench, bundle: Cell, stretch: Cell, ink: Ink) {
-  draft = bench.draft
-  color = color_after(draft.recipe.baths[..draft.bath + 1], bundle, stretch)
-  is_bound = draft.current().bindings[stretch][bundle]
+  (left, top) = (1 + 2 * bundle, 1 + stretch)
+  color = cell_color(bench, bundle, stretch)
+  is_bound = bench.draft.current().bindings[stretch][bundle]
   is_cursor = bundle == bench.bundle and stretch == bench.stretch
-  contrast = if lightness(color) > 128 { rgb(0, 0, 0) } else { rgb(255, 255, 255) }
   style = match ink {
-    :shades => Style { reverse: is_cursor, dim: not is_bound and not is_cursor }
-    :color(_) if is_cursor => Style {
-      color: on_screen(color),
-      background: on_screen(contrast),
-      bold: true,
-    }
+    :shades => Style { dim: not is_bound }
     :color(_) => Style {
-      color: on_screen(color.blend(contrast, if is_bound { 60 } else { 15 })),
+      color: on_screen(color.blend(contrast(color), if is_bound { 60 } else { 15 })),
       background: on_screen(color),
     }
   }
 
-  frame.put(2 * bundle, stretch, if is_bound { "╪╪" } else { "││" }, style)
+  frame.put(left, top, if is_bound { "╪╪" } else { "││" }, style)
+  if is_cursor and ink is :shades { frame.put(left + 1, top, shade(lightness(color)), Style {}) }
+}
+
+// The cursor is a pointer on each side of its cell. A neighbor's other half still shows all of it.
+fn put_cursor(edit frame: Frame, bench: Bench, ink: Ink) {
+  for (pointer, neighbor, left) in [
+    ("▶", bench.bundle - 1, 2 * bench.bundle),
+    ("◀", bench.bundle + 1, 2 * bench.bundle + 3),
+  ] {
+    var style = Style { color: :yellow, bold: true }
+    if ink is :color(_) and Cell.of(neighbor) is some(bundle) {
+      color = cell_color(bench, bundle, bench.stretch)
+      (style.color, style.background) = (on_screen(contrast(color)), on_screen(color))
+    }
+
+    frame.put(left, 1 + bench.stretch, pointer, style)
+  }
 }
 
 fn show_baths(bench: Bench) {

@@ -1,7 +1,7 @@
 import system { FakeDisk }
 import ./dye { Color, undyed }
 import ./fold { Fold }
-import ./player { Player, exact, from_screen, picks_in, speckled }
+import ./player { Glyph, Player, exact, from_screen, picks_in, speckled }
 import ./recipe { Bath, Recipe }
 
 with Fs, Disk, FileInfo, FileControl = FakeDisk.new()
@@ -24,22 +24,51 @@ fn dyed(baths: [Bath], bundle: Cell, stretch: Cell) -> Color {
   color
 }
 
+// Returns the cursor's pointer, if one belongs on this line and column of the screen.
+fn pointer_at(line: Int, column: Int, cursor: (Cell, Cell)) -> Char? {
+  if line != 2 + cursor.1 { return none }
+  if column == 1 + 2 * cursor.0 { '▶' } else if column == 4 + 2 * cursor.0 { '◀' } else { none }
+}
+
 // `baths` ends with the one that's chosen.
 fn expect_true_frame(edit player: Player, baths: [Bath], cursor: (Cell, Cell)) {
   lines = player.glyphs()
   for stretch in 0..12 {
     for bundle in 0..12 {
-      is_cursor = (bundle, stretch) == cursor
-      for glyph in lines[2 + stretch][2 + 2 * bundle..][..2] {
-        expect glyph.char == if baths[baths.size - 1].bindings[stretch][bundle] { '╪' } else { '│' }
-        if player.ink is :shades {
-          expect glyph.style.reverse == is_cursor
+      color = dyed(baths, bundle, stretch)
+      binding = if baths[baths.size - 1].bindings[stretch][bundle] { '╪' } else { '│' }
+      for half, glyph in lines[2 + stretch][2 + 2 * bundle..][..2] {
+        if player.ink is :shades and (bundle, stretch) == cursor and half == 1 {
+          expect "{glyph.char}" == shade(lightness(color))
         } else {
-          shown = if is_cursor { glyph.style.color } else { glyph.style.background }
-          expect from_screen(shown) == dyed(baths, bundle, stretch)
+          expect glyph.char == (pointer_at(2 + stretch, 2 + 2 * bundle + half, cursor) else binding)
         }
+
+        expect not glyph.style.reverse
+        expect player.ink is :shades or from_screen(glyph.style.background) == color
       }
     }
+  }
+}
+
+test "the cursor's two pointers stand out beside any cell, and the frame has no others" {
+  var player = at_bench(speckled(), (0, 0), each(exact, :shades), (80, 22))
+  for stretch in 0..12 {
+    for bundle in 0..12 {
+      lines = player.glyphs()
+      expect lines.sum(line => line.count(glyph => glyph.char is '▶' | '◀')) == 2
+      for column in [1 + 2 * bundle, 4 + 2 * bundle] {
+        Glyph { char, style } = lines[2 + stretch][column]
+        expect char == pointer_at(2 + stretch, column, (bundle, stretch)) and style.bold
+        expect style.background is :usual
+          or (lightness(from_screen(style.color)) - lightness(from_screen(style.background))).abs()
+            > 120
+      }
+
+      _ = player.press("l")
+    }
+
+    _ = player.press("j")
   }
 }
 

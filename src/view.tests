@@ -24,7 +24,7 @@ test "the arrows and digits choose a weight and change its stones" {
 test "bindings are tied with Space, and dragged with Shift" {
   var player = Player()
   screen = player.press("\tpppp l \x1b[1;2BL")
-  expect screen.contains("│╪╪╪╪││││") and screen.contains("│││╪╪╪╪││")
+  expect screen.contains("│╪╪╪╪││││") and screen.contains("│││╪▶╪█◀│")
   expect screen.contains("1. indigo    4 tied")
 }
 
