@@ -26,6 +26,9 @@ const head_start = margin + 30
 
 const first_pattern = Pattern.lozenges
 
+// What the bench's frame shows, and so what Space does to a cell.
+pub type Mode = tying | painting
+
 pub type Dialog = help | quit
 
 // A notice stays up while more keys are pressed, so one that offers a key is worded as it's shown.
@@ -37,6 +40,7 @@ pub data App {
   pace: Pace = :steady,
   weight: Weight = 0,  // the one that the keys adjust
   bench: Bench,
+  mode: Mode = :tying,
   pattern: Pattern = first_pattern,  // the page that the pattern book is open at
   shelf: Shelf,
   unrolled: Size = 0,  // how many lines of the shelf's length have gone off the top
@@ -113,6 +117,10 @@ pub fn App.change_pace(edit self, steps: i8) {
 
 pub fn App.change_room(edit self, steps: i8) {
   @room = Room.all[(Int(@room) + steps).floor_mod(Room.all.size)]
+}
+
+pub fn App.switch_mode(edit self) {
+  @mode = if @mode is :tying { :painting } else { :tying }
 }
 
 // Once the draft has changed again, u is no longer the way back to a recipe that was replaced.

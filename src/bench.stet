@@ -1,6 +1,9 @@
-// The dye bench, where a recipe is drafted: bindings are tied on a frame, for one bath at a time.
+// The dye bench, where a recipe is drafted: bindings are tied on a frame, for one bath at a time,
+// or its cells are painted in their finished colors.
+import ./dye { Dye }
 import ./fold { Cell, cell_count }
-import ./recipe { Bath, Recipe, no_bindings }
+import ./recipe { Bath, Recipe, dips_at, no_bindings }
+import ./stroke { one_cell, painted }
 
 // A recipe, and which of its baths the frame shows the bindings for.
 pub data Draft { recipe: Recipe, bath: Size } where bath < recipe.baths.size
@@ -13,6 +16,7 @@ pub type Bench {
   pub readonly draft: Draft,
   pub readonly bundle: Cell = 0,
   pub readonly stretch: Cell = 0,
+  pub readonly brush: List<Dye> = [],  // the dips that a painted cell gets
   history: List<Earlier> = [],
 }
 
@@ -20,6 +24,9 @@ pub type Edit =
   | toggle_binding
   // Moves the cursor, and ties or unties the cell that it reaches to match the one that it left.
   | carry(i8, i8)
+  | paint
+  // Moves the cursor, and paints the cell that it reaches.
+  | paint_next(i8, i8)
   | invert_bindings
   | clear_bindings
   | change_dye(i8)
@@ -42,6 +49,8 @@ pub fn Bench.move_cursor(edit self, across: i8, down: i8) {
 pub fn Bench.choose_bath(edit self, steps: i8) {
   @draft.bath = (@draft.bath + steps).floor_mod(@draft.recipe.baths.size)
 }
+
+pub fn Bench.pick_up(edit self) { @brush = dips_at(@draft.recipe.baths, @bundle, @stretch) }
 
 pub fn Bench.apply(edit self, change: Edit) {
   // Tying or untying reaches only the cursor's cell, and only for the chosen bath.
@@ -77,6 +86,11 @@ pub fn Bench.apply(edit self, change: Edit) {
     :carry(across, down) => {
       @move_cursor(across, down)
       recipe.baths[at].bindings[@stretch][@bundle] = is_bound
+    }
+    :paint => (recipe, at) = painted(recipe, at, one_cell(@bundle, @stretch), @brush)
+    :paint_next(across, down) => {
+      @move_cursor(across, down)
+      (recipe, at) = painted(recipe, at, one_cell(@bundle, @stretch), @brush)
     }
     :invert_bindings => for edit row in recipe.baths[at].bindings {
       for edit cell in row { cell = not cell }

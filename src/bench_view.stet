@@ -1,14 +1,16 @@
-// The dye bench's room: the tying frame and the baths, beside the warp that they would make.
+// The dye bench's room: the frame and the baths, beside the warp that they would make.
 import extra/term_ui as ui
-import extra/tui { Frame, Style }
-import ./app { App }
+import extra/tui { Frame, Run, Style }
+import ./app { App, Mode }
 import ./bench { Bench, Edit }
 import ./cloth { Cloth, margin, picks_per_segment }
 import ./dye { Color, rgb }
 import ./fold { Cell, cell_count }
 import ./keys { is_typed, pressed_shifted_step, pressed_step, show_hints }
 import ./loom_view { loom_width, show_loom }
-import ./picture { Ink, lightness, on_screen, put_cloth, shade, side_width, swatch, wood }
+import ./picture {
+  Ink, lightness, muted, on_screen, put_cloth, shade, side_width, solid, swatch, wood,
+}
 import ./recipe { color_after }
 import ./warp { segment_count, thread_count }
 
@@ -16,7 +18,6 @@ import ./warp { segment_count, thread_count }
 pub const wide_width = side_width + 2 * (loom_width + 2)
 
 const edit_keys: List<(Char, Edit)> = [
-  (' ', :toggle_binding),
   ('i', :invert_bindings),
   ('c', :clear_bindings),
   ('d', :change_dye(1)),
@@ -29,10 +30,28 @@ const edit_keys: List<(Char, Edit)> = [
   ('g', :fold_along),
 ]
 
+const tying_hints: List<(Str, Str)> = [
+  ("Space", "tie"),
+  ("Shift-arrow", "drag"),
+  ("d", "dye"),
+  ("a", "add bath"),
+  ("p", "pattern"),
+  ("u", "undo"),
+  ("Enter", "weave"),
+]
+
+const painting_hints: List<(Str, Str)> = [
+  ("Space", "paint"),
+  ("Shift-arrow", "drag"),
+  ("e", "pick"),
+  ("u", "undo"),
+  ("Enter", "weave"),
+]
+
 pub fn show(edit app: App, ink: Ink) {
   ui.with_size((columns, _) => ui.row(height: :fill, gap: 2, () => {
     ui.column(width: :fixed(side_width), () => {
-      show_frame(app.bench, ink)
+      show_frame(app.bench, app.mode, ink)
       show_hints([("f", "across: {app.bench.draft.recipe.across.title}")])
       show_hints([("g", "along:  {app.bench.draft.recipe.along.title}")])
       show_baths(app.bench)
@@ -42,45 +61,57 @@ pub fn show(edit app: App, ink: Ink) {
     if columns >= wide_width { show_loom(app.loom, none, ink) }
   }))
 
-  show_hints([
-    ("Space", "tie"),
-    ("Shift-arrow", "drag"),
-    ("d", "dye"),
-    ("a", "add bath"),
-    ("p", "pattern"),
-    ("u", "undo"),
-    ("Enter", "weave"),
-  ])
+  show_hints(if app.mode is :tying { tying_hints } else { painting_hints })
   handle_keys(edit app)
 }
 
 fn handle_keys(edit app: App) {
   if pressed_step() is some((across, down)) { app.bench.move_cursor(across, down) }
-  if pressed_shifted_step() is some((across, down)) { app.edit_draft(:carry(across, down)) }
+  match app.mode {
+    :tying => {
+      if is_typed(' ') { app.edit_draft(:toggle_binding) }
+      if pressed_shifted_step() is some((across, down)) { app.edit_draft(:carry(across, down)) }
+    }
+    :painting => {
+      if is_typed(' ') { app.edit_draft(:paint) }
+      if pressed_shifted_step() is some((across, down)) {
+        app.edit_draft(:paint_next(across, down))
+      }
+
+      if is_typed('e') { app.bench.pick_up() }
+    }
+  }
+
   for (key, change) in edit_keys {
     if is_typed(key) { app.edit_draft(change) }
   }
 
   if is_typed('[') { app.bench.choose_bath(-1) }
   if is_typed(']') { app.bench.choose_bath(1) }
+  if is_typed('v') { app.switch_mode() }
   if is_typed('u') { app.undo() }
   if is_typed('p') { app.next_pattern() }
   if ui.is_pressed(:enter) { app.send_draft() }
 }
 
 // The border is drawn on the same canvas as the cells, since the cursor's pointers can lie on it.
-fn show_frame(bench: Bench, ink: Ink) {
+fn show_frame(bench: Bench, mode: Mode, ink: Ink) {
   ui.canvas(height: :fixed(cell_count + 2), (edit frame) => {
-    put_border(edit frame, "Tied for {bench.draft.current().dye.name}")
-    for stretch in 0..cell_count {
-      for bundle in 0..cell_count { put_cell(edit frame, bench, bundle, stretch, ink) }
+    match mode {
+      :tying =>
+        put_border(edit frame, "Tied for {bench.draft.current().dye.name}", "paint in colors")
+      :painting => put_border(edit frame, "Painting", "tie by hand")
     }
 
-    put_cursor(edit frame, bench, ink)
+    for stretch in 0..cell_count {
+      for bundle in 0..cell_count { put_cell(edit frame, bench, mode, bundle, stretch, ink) }
+    }
+
+    put_cursor(edit frame, bench, mode, ink)
   })
 }
 
-fn put_border(edit frame: Frame, title: Str) {
+fn put_border(edit frame: Frame, title: Str, other_mode: Str) {
   edge = "─".repeat(2 * cell_count)
   frame.put(0, 0, "╭{edge}╮", wood)
   frame.put(1, 0, " {title} ", wood)
@@ -90,20 +121,28 @@ fn put_border(edit frame: Frame, title: Str) {
   }
 
   frame.put(0, cell_count + 1, "╰{edge}╯", wood)
+  frame.put_row(1, cell_count + 1, [
+    Run { text: " v", style: Style { color: :yellow } },
+    Run { text: " {other_mode} ", style: muted },
+  ])
 }
 
-// A cell has the color that it will have when it comes out of the chosen bath.
-fn cell_color(bench: Bench, bundle: Cell, stretch: Cell) -> Color {
-  color_after(bench.draft.recipe.baths[..bench.draft.bath + 1], bundle, stretch)
+// A cell is shown as it will come out of the chosen bath, or while painting, out of the last.
+fn cell_color(bench: Bench, mode: Mode, bundle: Cell, stretch: Cell) -> Color {
+  baths = bench.draft.recipe.baths
+  count = if mode is :tying { bench.draft.bath + 1 } else { baths.size }
+  color_after(baths[..count], bundle, stretch)
 }
 
 fn contrast(color: Color) -> Color {
   if lightness(color) > 128 { rgb(0, 0, 0) } else { rgb(255, 255, 255) }
 }
 
-fn put_cell(edit frame: Frame, bench: Bench, bundle: Cell, stretch: Cell, ink: Ink) {
+fn put_cell(edit frame: Frame, bench: Bench, mode: Mode, bundle: Cell, stretch: Cell, ink: Ink) {
   (left, top) = (1 + 2 * bundle, 1 + stretch)
-  color = cell_color(bench, bundle, stretch)
+  color = cell_color(bench, mode, bundle, stretch)
+  if mode is :painting { return frame.put_row(left, top, [solid(color, 2, ink)]) }
+
   is_bound = bench.draft.current().bindings[stretch][bundle]
   is_cursor = bundle == bench.bundle and stretch == bench.stretch
   style = match ink {
@@ -119,14 +158,14 @@ fn put_cell(edit frame: Frame, bench: Bench, bundle: Cell, stretch: Cell, ink: I
 }
 
 // The cursor is a pointer on each side of its cell. A neighbor's other half still shows all of it.
-fn put_cursor(edit frame: Frame, bench: Bench, ink: Ink) {
+fn put_cursor(edit frame: Frame, bench: Bench, mode: Mode, ink: Ink) {
   for (pointer, neighbor, left) in [
     ("▶", bench.bundle - 1, 2 * bench.bundle),
     ("◀", bench.bundle + 1, 2 * bench.bundle + 3),
   ] {
     var style = Style { color: :yellow, bold: true }
     if ink is :color(_) and Cell.of(neighbor) is some(bundle) {
-      color = cell_color(bench, bundle, bench.stretch)
+      color = cell_color(bench, mode, bundle, bench.stretch)
       (style.color, style.background) = (on_screen(contrast(color)), on_screen(color))
     }
 
@@ -145,7 +184,7 @@ fn show_baths(bench: Bench) {
       frame.put(0, row, if is_chosen { "▸" } else { " " }, Style { color: :yellow })
       frame.put_row(2, row, [
         swatch(bath.dye),
-        tui.Run { text: " {label}", style: Style { bold: is_chosen } },
+        Run { text: " {label}", style: Style { bold: is_chosen } },
       ])
     }
   })

@@ -2,7 +2,7 @@ import system { FakeDisk }
 import ./dye { Color, undyed }
 import ./fold { Fold }
 import ./player { Glyph, Player, exact, from_screen, picks_in, speckled }
-import ./recipe { Bath, Recipe }
+import ./recipe { Bath, Recipe, dips_at }
 
 with Fs, Disk, FileInfo, FileControl = FakeDisk.new()
 
@@ -53,6 +53,7 @@ fn expect_true_frame(edit player: Player, baths: [Bath], cursor: (Cell, Cell)) {
 
 test "the cursor's two pointers stand out beside any cell, and the frame has no others" {
   var player = at_bench(speckled(), (0, 0), each(exact, :shades), (80, 22))
+  _ = player.press(each("", "v"))
   for stretch in 0..12 {
     for bundle in 0..12 {
       lines = player.glyphs()
@@ -81,6 +82,32 @@ test "a cell shows its binding, and only the dyes that have reached it by the ch
     expect player.screen().contains("Tied for {recipe.baths[count - 1].dye.name}")
     _ = player.press("]")
   }
+}
+
+test "while painting, the frame says so, and shows each cell after all the baths" {
+  cursor: (Cell, Cell) = each((0, 0), (2, 9), (11, 4))
+  baths = speckled().baths
+  var player = at_bench(speckled(), cursor, each(exact, :color(4), :shades), (80, 22))
+  expect player.screen().contains("v paint in colors")
+  screen = player.press("v]")
+  expect screen.contains("╭ Painting ") and screen.contains("v tie by hand")
+  expect screen.contains("Enter weave") and not screen.contains("…")
+
+  lines = player.glyphs()
+  for stretch in 0..12 {
+    for column in 2..26 {
+      (glyph, color) = (lines[2 + stretch][column], dyed(baths, column / 2 - 1, stretch))
+      if pointer_at(2 + stretch, column, cursor) is some(pointer) {
+        expect glyph.char == pointer
+        expect player.ink is :shades or from_screen(glyph.style.background) == color
+      } else {
+        expect glyph.shows(color, player.ink)
+      }
+    }
+  }
+
+  expect player.press("v").contains("Tied for woad")
+  expect_true_frame(edit player, baths[..2], cursor)
 }
 
 // Returns the picks that these segments of the warp would make if no thread crept.
@@ -143,6 +170,28 @@ test "each key changes the chosen bath, and leaves the others in their order" {
   expect sent_after("c").baths == [a, Bath { ..b, bindings: [[false; 12]; 12] }, c, d, e]
   expect sent_after("ci").baths == [a, Bath { ..b, bindings: [[true; 12]; 12] }, c, d, e]
   expect sent_after("ii") == speckled()
+}
+
+test "the keys for baths, folds and patterns do the same while painting" {
+  keys = each("<", ">", "x", "[x", "a", "d", "D", "c", "i", "f", "g", "p", "au")
+  expect sent_after("v{keys}") == sent_after(keys)
+}
+
+test "Space and Shift-arrows paint just their own cells, with what e picked up" {
+  before = speckled().baths
+  after = sent_after("vjjekk HK").baths
+  for stretch in 0..12 {
+    for bundle in 0..12 {
+      is_painted = (bundle, stretch) is (0, 0) | (11, 0) | (11, 11)
+      expect dips_at(after, bundle, stretch)
+        == if is_painted { dips_at(before, 0, 2) } else { dips_at(before, bundle, stretch) }
+    }
+  }
+}
+
+test "e does nothing while tying, and the brush starts as plain cotton" {
+  expect dyed(sent_after("jjekkv ").baths, 0, 0) == undyed
+  expect dyed(speckled().baths, 0, each(0, 2)) != undyed
 }
 
 test "f folds across, and g along" {

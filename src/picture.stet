@@ -42,6 +42,17 @@ pub table shade(light: Int) -> Str {
   else      => "█"
 }
 
+// Returns a block of one color that's this many columns wide.
+pub fn solid(color: Color, width: Size, ink: Ink) -> Run {
+  match ink {
+    :color(_) => Run {
+      text: "█".repeat(width),
+      style: Style { color: on_screen(color), background: on_screen(color) },
+    }
+    :shades => Run { text: shade(lightness(color)).repeat(width) }
+  }
+}
+
 // Draws one row of text, whose top half is `upper` and whose bottom half is `lower`.
 pub fn put_picks(edit frame: Frame, left: Int, top: Int, upper: Row, lower: Row, ink: Ink) {
   for column in 0..upper.size {

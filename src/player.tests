@@ -6,7 +6,7 @@ import ./app { App }
 import ./cloth { pick_count }
 import ./dye { Color, Dye, rgb }
 import ./fold { Fold }
-import ./picture { Ink }
+import ./picture { Ink, lightness, on_screen, shade }
 import ./recipe { Bath, Recipe, no_bindings }
 import ./storage
 import ./view
@@ -70,6 +70,14 @@ pub fn Player.glyphs(edit self) -> List<List<Glyph>> {
 pub fn from_screen(color: tui.Color) -> Color {
   :rgb(red, green, blue) = color else panic("a thread is drawn in a color of its own")
   rgb(red, green, blue)
+}
+
+// Whether this is part of a solid block of that color.
+pub fn Glyph.shows(self, color: Color, ink: Ink) -> Bool {
+  match ink {
+    :color(_) => @style == Style { color: on_screen(color), background: on_screen(color) }
+    :shades => "{@char}" == shade(lightness(color)) and @style == Style {}
+  }
 }
 
 // Reads back all the cloth that these lines show in color, as a row of colors for each pick.

@@ -1,12 +1,18 @@
 // Works out the baths and bindings that give some cells a brush's dips, and leave the rest theirs.
 import ./dye { Dye }
-import ./fold { cell_count }
+import ./fold { Cell, cell_count }
 import ./recipe { Bath, Recipe, dips_at, tied_everywhere }
 
 // Whether a stroke covers each cell of the frame, by stretch and then by bundle.
 pub type Area = [[Bool; cell_count]; cell_count]
 
 const nowhere: Area = [[false; cell_count]; cell_count]
+
+pub fn one_cell(bundle: Cell, stretch: Cell) -> Area {
+  var area = nowhere
+  area[stretch][bundle] = true
+  area
+}
 
 // A bath in the new sequence, before the painted cells are tied or untied for it.
 data Step {

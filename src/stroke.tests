@@ -1,4 +1,3 @@
-import ./fold { Cell }
 import ./recipe { no_bindings }
 
 // A slow model of a stroke, written from the rules in NOTES.md. It shares no code with the real
