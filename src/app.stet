@@ -2,6 +2,7 @@
 import ./bench { Bench, Edit }
 import ./cloth { margin, pick_count }
 import ./loom { Loom }
+import ./palette { Swatch }
 import ./patterns { Pattern }
 import ./recipe { Recipe }
 import ./shelf { Shelf }
@@ -29,7 +30,7 @@ const first_pattern = Pattern.lozenges
 // What the bench's frame shows, and so what Space does to a cell.
 pub type Mode = tying | painting
 
-pub type Dialog = help | quit
+pub type Dialog = help | quit | palette(Swatch)
 
 // A notice stays up while more keys are pressed, so one that offers a key is worded as it's shown.
 pub type Notice = plain(Text) | recipe_replaced(Text) | sent(place_in_line: Size) | length_finished
@@ -122,6 +123,8 @@ pub fn App.change_room(edit self, steps: i8) {
 pub fn App.switch_mode(edit self) {
   @mode = if @mode is :tying { :painting } else { :tying }
 }
+
+pub fn App.open_palette(edit self) { @dialog = :palette(Swatch.for_brush(@bench.brush)) }
 
 // Once the draft has changed again, u is no longer the way back to a recipe that was replaced.
 fn App.withdraw_way_back(edit self) {

@@ -50,6 +50,8 @@ pub fn Bench.choose_bath(edit self, steps: i8) {
   @draft.bath = (@draft.bath + steps).floor_mod(@draft.recipe.baths.size)
 }
 
+pub fn Bench.load_brush(edit self, take dips: List<Dye>) { @brush = dips }
+
 pub fn Bench.pick_up(edit self) { @brush = dips_at(@draft.recipe.baths, @bundle, @stretch) }
 
 pub fn Bench.apply(edit self, change: Edit) {

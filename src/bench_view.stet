@@ -8,6 +8,7 @@ import ./dye { Color, rgb }
 import ./fold { Cell, cell_count }
 import ./keys { is_typed, pressed_shifted_step, pressed_step, show_hints }
 import ./loom_view { loom_width, show_loom }
+import ./palette_view { show_dips }
 import ./picture {
   Ink, lightness, muted, on_screen, put_cloth, shade, side_width, solid, swatch, wood,
 }
@@ -43,6 +44,7 @@ const tying_hints: List<(Str, Str)> = [
 const painting_hints: List<(Str, Str)> = [
   ("Space", "paint"),
   ("Shift-arrow", "drag"),
+  ("b", "palette"),
   ("e", "pick"),
   ("u", "undo"),
   ("Enter", "weave"),
@@ -57,7 +59,11 @@ pub fn show(edit app: App, ink: Ink) {
       show_baths(app.bench)
     })
 
-    show_preview(app.bench, ink)
+    ui.column(width: :fixed(loom_width), () => {
+      if app.mode is :painting { show_dips("Brush", app.bench.brush, ink) }
+      show_preview(app.bench, ink)
+    })
+
     if columns >= wide_width { show_loom(app.loom, none, ink) }
   }))
 
@@ -78,6 +84,7 @@ fn handle_keys(edit app: App) {
         app.edit_draft(:paint_next(across, down))
       }
 
+      if is_typed('b') { app.open_palette() }
       if is_typed('e') { app.bench.pick_up() }
     }
   }

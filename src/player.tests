@@ -14,6 +14,9 @@ import ./view
 pub const up = "\x1b[A"
 pub const back_tab = "\x1b[Z"
 pub const left = "\x1b[D"
+pub const right = "\x1b[C"
+pub const down = "\x1b[B"
+pub const escape = "\x1b"
 
 pub data Player { app: App, session: ui.Session, ink: Ink }
 

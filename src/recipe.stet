@@ -21,6 +21,13 @@ pub spec fn after_dips(dyes: [Dye]) -> Color {
   after_dips(dyes[..dyes.size - 1]).dipped(last)
 }
 
+// The same, for code to call.
+pub fn color_of(dips: [Dye]) -> Color {
+  var color = undyed
+  for dye in dips { color = color.dipped(dye) }
+  color
+}
+
 // The dyes of the baths in which this stretch of this bundle is unbound.
 pub spec fn dyes_reaching(baths: [Bath], bundle: Cell, stretch: Cell) -> [Dye] {
   baths.filter(bath => not bath.bindings[stretch][bundle]).map(bath => bath.dye)

@@ -7,6 +7,7 @@ import ./cloth { pick_count }
 import ./help
 import ./keys { is_typed, show_hints }
 import ./loom_view
+import ./palette_view
 import ./picture { Ink, muted }
 import ./shelf_view
 import ./tension { weight_count }
@@ -40,6 +41,7 @@ pub fn show(edit app: App, ink: Ink, folder: Path) {
   match app.dialog {
     some(:help) => if help.show() { app.dialog = none }
     some(:quit) => confirm_quit(edit app)
+    some(:palette(swatch)) => palette_view.show(edit app, swatch, ink)
     none => {}
   }
 }

@@ -1,0 +1,92 @@
+// The palette, and the line that shows what's on the brush.
+import extra/term_ui as ui
+import extra/tui { Frame, Run, Style }
+import ./app { App }
+import ./dye { Dye }
+import ./keys { pressed_step, show_hints }
+import ./palette { Swatch, line_count, row_size }
+import ./picture { Ink, muted, solid, strong }
+import ./recipe { color_of }
+
+const label_width = 11
+const swatch_width = 4
+
+// Each swatch has room for a pointer on either side.
+const column_width = swatch_width + 2
+
+pub fn show(edit app: App, current: Swatch, ink: Ink) {
+  ui.dialog("palette", "Palette", width: :fixed(78), () => {
+    ui.label("Each row is a first dip, and each column a second.", style: muted)
+    ui.label("")
+    ui.canvas(height: :fixed(2), (edit frame) => put_headings(edit frame, current))
+    ui.canvas(height: :fixed(line_count), (edit frame) => put_swatches(edit frame, current, ink))
+    ui.label("")
+    show_dips("Swatch", current.dips(), ink)
+    show_hints([("arrows", "move"), ("Enter", "take it"), ("Esc", "keep the old brush")])
+
+    if pressed_step() is some((across, down)) { app.dialog = :palette(current.moved(across, down)) }
+    if ui.is_pressed(:escape) { app.dialog = none }
+    if ui.is_pressed(:enter) {
+      app.bench.load_brush(current.dips())
+      app.dialog = none
+    }
+  })
+}
+
+fn line_name(line: Int, without_dye: Str) -> Text {
+  if line == 0 { without_dye } else { Dye.all[line - 1].name }
+}
+
+// The names are wider than the columns, so they take turns on two rows.
+fn put_headings(edit frame: Frame, current: Swatch) {
+  for column in 0..line_count {
+    style = if column == current.column { strong } else { muted }
+    frame.put(label_width + column * column_width, column % 2, line_name(column, "alone"), style)
+  }
+}
+
+fn put_swatches(edit frame: Frame, current: Swatch, ink: Ink) {
+  for row in 0..line_count {
+    frame.put(0, row, line_name(row, "undyed"), if row == current.row { strong } else { muted })
+    for column in 0..row_size(row) {
+      color = color_of(Swatch { row, column }.dips())
+      frame.put_row(label_width + column * column_width, row, [solid(color, swatch_width, ink)])
+    }
+  }
+
+  left = label_width + current.column * column_width
+  pointer = Style { color: :yellow, bold: true }
+  frame.put(left - 1, current.row, "▶", pointer)
+  frame.put(left + swatch_width, current.row, "◀", pointer)
+}
+
+// Shows the color that these dips give, and names them. The darkest shade is blank, so it has
+// brackets.
+pub fn show_dips(title: Str, dips: [Dye], ink: Ink) {
+  ui.canvas(height: :fixed(1), (edit frame) => {
+    runs = [
+      Run { text: title, style: strong },
+      Run { text: " [", style: muted },
+      solid(color_of(dips), swatch_width, ink),
+      Run { text: "] ", style: muted },
+    ]
+
+    used = runs.sum(run => run.text.char_count())
+    frame.put_row(0, 0, runs)
+    frame.put(used, 0, names(dips, frame.columns - used), Style {})
+  })
+}
+
+// Names as many of the dips as fit in this many columns, and counts the rest.
+fn names(dips: [Dye], width: Int) -> Text {
+  if dips.is_empty() { return "plain cotton" }
+
+  // Every name takes a column at least, so there's no use in trying more than `width` of them.
+  for count in reverse 1..min(dips.size, width) + 1 {
+    named = dips[..count].map(dye => dye.name).join(if dips.size == 2 { " then " } else { ", " })
+    text = if count == dips.size { named } else { "{named} +{dips.size - count} more" }
+    if text.size <= width { return text }
+  }
+
+  ""
+}
