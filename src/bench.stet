@@ -3,7 +3,7 @@
 import ./dye { Dye }
 import ./fold { Cell, cell_count }
 import ./recipe { Bath, Recipe, dips_at, no_bindings }
-import ./stroke { one_cell, painted }
+import ./stroke { one_cell, painted, patch }
 
 // A recipe, and which of its baths the frame shows the bindings for.
 pub data Draft { recipe: Recipe, bath: Size } where bath < recipe.baths.size
@@ -27,6 +27,8 @@ pub type Edit =
   | paint
   // Moves the cursor, and paints the cell that it reaches.
   | paint_next(i8, i8)
+  // Paints the cursor's cell, and all that are joined to it through cells with the same dips.
+  | fill
   | invert_bindings
   | clear_bindings
   | change_dye(i8)
@@ -94,6 +96,7 @@ pub fn Bench.apply(edit self, change: Edit) {
       @move_cursor(across, down)
       (recipe, at) = painted(recipe, at, one_cell(@bundle, @stretch), @brush)
     }
+    :fill => (recipe, at) = painted(recipe, at, patch(recipe.baths, @bundle, @stretch), @brush)
     :invert_bindings => for edit row in recipe.baths[at].bindings {
       for edit cell in row { cell = not cell }
     }

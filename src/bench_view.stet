@@ -44,6 +44,7 @@ const tying_hints: List<(Str, Str)> = [
 const painting_hints: List<(Str, Str)> = [
   ("Space", "paint"),
   ("Shift-arrow", "drag"),
+  ("o", "fill"),
   ("b", "palette"),
   ("e", "pick"),
   ("u", "undo"),
@@ -84,6 +85,7 @@ fn handle_keys(edit app: App) {
         app.edit_draft(:paint_next(across, down))
       }
 
+      if is_typed('o') { app.edit_draft(:fill) }
       if is_typed('b') { app.open_palette() }
       if is_typed('e') { app.bench.pick_up() }
     }

@@ -189,7 +189,8 @@ test "Space and Shift-arrows paint just their own cells, with what e picked up" 
   }
 }
 
-test "e does nothing while tying, and the brush starts as plain cotton" {
+test "e and o do nothing while tying, and the brush starts as plain cotton" {
+  expect sent_after("o") == speckled() and sent_after("vo") != speckled()
   expect dyed(sent_after("jjekkv ").baths, 0, 0) == undyed
   expect dyed(speckled().baths, 0, each(0, 2)) != undyed
 }

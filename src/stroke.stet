@@ -14,6 +14,53 @@ pub fn one_cell(bundle: Cell, stretch: Cell) -> Area {
   area
 }
 
+// Returns a cell, and all that are joined to it, side to side, through cells with the same dips.
+pub fn patch(baths: [Bath], bundle: Cell, stretch: Cell) -> Area {
+  spread(one_cell(bundle, stretch), cells_with(baths, dips_at(baths, bundle, stretch)))
+}
+
+fn cells_with(baths: [Bath], dips: [Dye]) -> Area {
+  var cells = nowhere
+  for stretch in 0..cell_count {
+    for bundle in 0..cell_count {
+      cells[stretch][bundle] = dips_at(baths, bundle, stretch) == dips
+    }
+  }
+
+  cells
+}
+
+// Grows an area from side to side through the open cells, as far as it will go.
+fn spread(start: Area, open: Area) -> Area {
+  var area = start
+  loop {
+    wider = widened(area, open)
+    if wider == area { return area }
+    area = wider
+  }
+}
+
+fn widened(area: Area, open: Area) -> Area {
+  var wider = area
+  for stretch in 0..cell_count {
+    for bundle in 0..cell_count {
+      if open[stretch][bundle] and is_beside(area, bundle, stretch) {
+        wider[stretch][bundle] = true
+      }
+    }
+  }
+
+  wider
+}
+
+// Unlike the cursor, this doesn't wrap round the frame.
+fn is_beside(area: Area, bundle: Cell, stretch: Cell) -> Bool {
+  (bundle > 0 and area[stretch][bundle - 1])
+    or (bundle < cell_count - 1 and area[stretch][bundle + 1])
+    or (stretch > 0 and area[stretch - 1][bundle])
+    or (stretch < cell_count - 1 and area[stretch + 1][bundle])
+}
+
 // A bath in the new sequence, before the painted cells are tied or untied for it.
 data Step {
   bath: Bath,

@@ -1,4 +1,4 @@
-import ./recipe { no_bindings }
+import ./recipe { color_after, no_bindings }
 
 // A slow model of a stroke, written from the rules in NOTES.md. It shares no code with the real
 // one.
@@ -145,4 +145,40 @@ test "a bath that's tied everywhere goes only with a stroke that changes somethi
   recipe = of_baths([open_at(:iron, []), Bath { dye: :weld, bindings: no_bindings }])
   expect painted(recipe, 0, top_row([0]), [:weld]) == (recipe, 0)
   expect painted(recipe, 0, top_row([0]), []).0.baths.map(bath => bath.dye) == [:weld]
+}
+
+// The model of a patch: walks from a cell to each of its sides.
+fn walk(baths: [Bath], dips: [Dye], x: Int, y: Int, edit seen: Area) {
+  if not (0 <= x < 12 and 0 <= y < 12) or seen[y][x] { return }
+  if baths.filter(bath => not bath.bindings[y][x]).map(bath => bath.dye) != dips { return }
+  seen[y][x] = true
+  for (across, down) in [(1, 0), (-1, 0), (0, 1), (0, -1)] {
+    walk(baths, dips, x + across, y + down, edit seen)
+  }
+}
+
+test "a patch is all that can be walked to" (layers: [(Bool, Area); 3], x: Cell, y: Cell) {
+  baths = layers[..each(1..=3)].map(((is_weld, bindings)) => Bath {
+    dye: if is_weld { :weld } else { :woad },
+    bindings,
+  })
+
+  var seen = nowhere
+  walk(baths, dips_at(baths, x, y), x, y, edit seen)
+  expect patch(baths, x, y) == seen
+}
+
+test "a patch doesn't cross a corner, or wrap round the frame" {
+  var bath = open_at(:weld, [0, 11])
+  (bath.bindings[1][1], bath.bindings[11][0]) = (false, false)
+  expect patch([bath], 0, 0) == top_row([0]) and patch([bath], 11, 0) == top_row([11])
+}
+
+test "a patch goes by dips, and not by which baths give them or by how they look" {
+  expect patch([open_at(:weld, [0, 2]), open_at(:weld, [1, 2])], 0, 0) == top_row([0, 1])
+
+  // After this many dips in iron, one more makes no difference to the color.
+  baths = List.filled(8, open_at(:iron, [0, 1])) + [open_at(:iron, [0])]
+  expect color_after(baths, 0, 0) == color_after(baths, 1, 0)
+  expect patch(baths, 0, 0) == top_row([0])
 }
