@@ -10,6 +10,7 @@ import ./recipe { Recipe }
 
 const lines_per_length = pick_count / 2
 const lines_per_press = 6
+const listed_baths = 7
 
 pub fn show(edit app: App, ink: Ink) {
   ui.with_size((_, height) => {
@@ -44,7 +45,7 @@ fn show_lengths(edit app: App, ink: Ink) {
   cloth = length.cloth
   ui.column(width: :fixed(side_width), gap: 1, () => {
     show_list(edit app)
-    ui.column(height: :at_most(10), () => show_recipe(cloth.recipe))
+    ui.column(() => show_recipe(cloth.recipe))
   })
 
   show_cloth(cloth, app.unrolled, ink)
@@ -65,11 +66,16 @@ fn show_recipe(recipe: Recipe) {
   ui.label("Recipe", style: strong)
   ui.label("across: {recipe.across.title}")
   ui.label("along:  {recipe.along.title}")
-  for bath in recipe.baths {
+  for bath in recipe.baths.first_items(listed_baths) {
     ui.styled_text(
       [swatch(bath.dye), Run { text: " {bath.dye.name.pad_end(10)}{bath.bound_count()} tied" }],
       wraps: false,
     )
+  }
+
+  unlisted = recipe.baths.size - listed_baths
+  if unlisted > 0 {
+    ui.label("and {unlisted.with_noun("more bath", "more baths")}", style: muted)
   }
 }
 

@@ -93,6 +93,17 @@ test "a length is shown with its own recipe, and not the bench's" {
   }
 }
 
+test "the baths that are listed and the number that are left add up, even on a full shelf" {
+  (count, listed, rest) = each((7, 7, ""), (8, 7, "and 1 more bath"), (12, 7, "and 5 more baths"))
+  var player = at_loom(each(22, 40))
+  player.app.loom = Loom(Recipe { ..speckled(), baths: List.filled(count, speckled().baths[0]) }, 1)
+  for _ in 0..each(1, 20) * pick_count { player.app.weave() }
+
+  side = player.press(back_tab).lines().map(line => line.cut_text("▀").0.words().list().join(" "))
+  expect side.count(line => line.starts_with("● weld") and line.ends_with(" tied")) == listed
+  expect side.filter(line => line.contains("more")).join("") == rest
+}
+
 test "an empty shelf has no recipe to take" {
   var player = Player()
   expect player.press("{back_tab}jkl\rs").contains("Nothing has come off the loom yet.")
