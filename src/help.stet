@@ -41,6 +41,13 @@ pub fn show() -> Bool {
       ("p", "pattern book, which ends in a blank"),
     ])
     show_hints([("u", "undo"), ("Enter", "dye the warp and send it to the loom")])
+    show_hints([("v", "paint in finished colors, or go back to tying. While you're painting:")])
+    show_hints([
+      ("b", "palette"),
+      ("e", "pick up a cell's dips"),
+      ("Space Shift-arrow", "paint"),
+      ("o", "fill"),
+    ])
 
     heading("Shelf")
     show_hints([

@@ -168,6 +168,18 @@ test "the help fits on the screen, and the loom works on behind it" {
   expect player.press("?").contains("pick 39 of 108") and player.app.dialog is none
 }
 
+test "on the smallest terminal, the help shows every key" {
+  var player = Player(size: (80, 22))
+  screen = player.press("?")
+  words = screen.words().list()
+  expect not screen.contains("…") and screen.contains("Tied thread keeps its color")
+  for key in "←→ 1-8 Space Shift-arrow i c [ ] d D a x < > f g p u Enter v b e o".words() {
+    expect words.has(key)
+  }
+
+  for key in "Home End Tab s - + q h j k l H J K L Esc".words() { expect words.has(key) }
+}
+
 test "a terminal that's too small for every thread says so" {
   var player = Player()
   player.session.resize(each((79, 24), (80, 21)))
