@@ -1,6 +1,6 @@
 // The dye bench's room: the frame and the baths, beside the warp that they would make.
 import extra/term_ui as ui
-import extra/tui { Frame, Run, Style }
+import extra/tui { Frame, Style }
 import ./app { App, Mode }
 import ./bench { Bench, Edit }
 import ./cloth { Cloth, margin, picks_per_segment }
@@ -130,10 +130,8 @@ fn put_border(edit frame: Frame, title: Str, other_mode: Str) {
   }
 
   frame.put(0, cell_count + 1, "╰{edge}╯", wood)
-  frame.put_row(1, cell_count + 1, [
-    Run { text: " v", style: Style { color: :yellow } },
-    Run { text: " {other_mode} ", style: muted },
-  ])
+  frame.put(1, cell_count + 1, " v", Style { color: :yellow })
+  frame.put(3, cell_count + 1, " {other_mode} ", muted)
 }
 
 // A cell is shown as it will come out of the chosen bath, or while painting, out of the last.
@@ -193,7 +191,7 @@ fn show_baths(bench: Bench) {
       frame.put(0, row, if is_chosen { "▸" } else { " " }, Style { color: :yellow })
       frame.put_row(2, row, [
         swatch(bath.dye),
-        Run { text: " {label}", style: Style { bold: is_chosen } },
+        tui.Run { text: " {label}", style: Style { bold: is_chosen } },
       ])
     }
   })

@@ -88,7 +88,7 @@ test "while painting, the frame says so, and shows each cell after all the baths
   cursor: (Cell, Cell) = each((0, 0), (2, 9), (11, 4))
   baths = speckled().baths
   var player = at_bench(speckled(), cursor, each(exact, :color(4), :shades), (80, 22))
-  expect player.screen().contains("v paint in colors")
+  expect player.screen().contains(" v paint in colors ")
   screen = player.press("v]")
   expect screen.contains("╭ Painting ") and screen.contains("v tie by hand")
   expect screen.contains("Enter weave") and not screen.contains("…")

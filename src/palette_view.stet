@@ -8,10 +8,10 @@ import ./palette { Swatch, line_count, row_size }
 import ./picture { Ink, muted, solid, strong }
 import ./recipe { color_of }
 
-const label_width = 11
+const label_width = 14
 const swatch_width = 4
 
-// Each swatch has room for a pointer on either side.
+// Each swatch has a bracket or a pointer on either side.
 const column_width = swatch_width + 2
 
 pub fn show(edit app: App, current: Swatch, ink: Ink) {
@@ -47,10 +47,16 @@ fn put_headings(edit frame: Frame, current: Swatch) {
 
 fn put_swatches(edit frame: Frame, current: Swatch, ink: Ink) {
   for row in 0..line_count {
-    frame.put(0, row, line_name(row, "undyed"), if row == current.row { strong } else { muted })
+    style = if row == current.row { strong } else { muted }
+    frame.put(0, row, line_name(row, "plain cotton"), style)
     for column in 0..row_size(row) {
-      color = color_of(Swatch { row, column }.dips())
-      frame.put_row(label_width + column * column_width, row, [solid(color, swatch_width, ink)])
+      put_sample(
+        edit frame,
+        label_width + column * column_width,
+        row,
+        Swatch { row, column }.dips(),
+        ink,
+      )
     }
   }
 
@@ -60,20 +66,20 @@ fn put_swatches(edit frame: Frame, current: Swatch, ink: Ink) {
   frame.put(left + swatch_width, current.row, "◀", pointer)
 }
 
-// Shows the color that these dips give, and names them. The darkest shade is blank, so it has
-// brackets.
+// Draws the color that these dips give. The brackets show where it is even if it's nearly black.
+fn put_sample(edit frame: Frame, left: Int, top: Int, dips: [Dye], ink: Ink) {
+  frame.put(left - 1, top, "[", muted)
+  frame.put_row(left, top, [solid(color_of(dips), swatch_width, ink)])
+  frame.put(left + swatch_width, top, "]", muted)
+}
+
+// Shows the color that these dips give, and names them, on one row.
 pub fn show_dips(title: Str, dips: [Dye], ink: Ink) {
   ui.canvas(height: :fixed(1), (edit frame) => {
-    runs = [
-      Run { text: title, style: strong },
-      Run { text: " [", style: muted },
-      solid(color_of(dips), swatch_width, ink),
-      Run { text: "] ", style: muted },
-    ]
-
-    used = runs.sum(run => run.text.char_count())
-    frame.put_row(0, 0, runs)
-    frame.put(used, 0, names(dips, frame.columns - used), Style {})
+    frame.put(0, 0, title, strong)
+    put_sample(edit frame, title.size + 2, 0, dips, ink)
+    left = title.size + 2 + column_width
+    frame.put(left, 0, names(dips, frame.columns - left), Style {})
   })
 }
 

@@ -38,7 +38,9 @@ fn Player.expect_swatch(edit self, dips: [Dye], name: Str, color: Color) {
 
 test "at 80 by 22, the arrows reach all 91 swatches, and each is shown, named and taken" {
   var player = painting(each(exact, :shades))
-  _ = player.press("b")
+
+  // Even the darkest are in sight. The current one has its brackets beside its name.
+  expect player.press("b").count("[") == 91
   player.expect_swatch([], "plain cotton", undyed)
   for first in Dye.all {
     _ = player.press(down)
