@@ -8,8 +8,15 @@ import extra/tui
 
 // Plays the program's output on `screen`, which is a terminal emulator, until that shows `text`.
 fn wait_for(terminal: net.Conn, edit screen: tui.Pane, text: Str) {
+  // The loom never stops drawing, so a limit on each read isn't enough.
+  deadline = Clock.monotonic() + 2m
   while not screen.frame(0).text().contains(text) {
-    output = tasks.limit_waits(10s, () => terminal.next()) catch _ { none }
+    output = if Clock.monotonic() > deadline {
+      none
+    } else {
+      tasks.limit_waits(10s, () => terminal.next()) catch _ { none }
+    }
+
     _ = screen.push(output else panic("it didn't show {text}, but {screen.frame(0).text()}"))
   }
 }
@@ -42,6 +49,14 @@ fn play(steps: [(Str, Str)]) {
   if not exec.wait_for_end(child) is :exited(0) { panic("it didn't end cleanly") }
 }
 
+// Returns a saved length with this many baths of weld in place of its own.
+fn with_baths(saved: Str, count: Size) -> Text {
+  (head, _) = saved.cut_text(`"baths":`)
+  (_, some(picks)) = saved.cut_text(`"picks":`) else panic("a saved length has picks")
+  bath = `{"dye":"weld","bindings":` + "{[[false; 12]; 12]}" + `}`
+  head + `"baths":[` + List.filled(count, bath).join(",") + `]},"picks":` + picks
+}
+
 fn main() {
   // Send a pattern from the book with a fold of our own, and save the length that it makes.
   play([("\tpf\r", "number 1 in line"), ("++\t", "unsaved 2"), ("---js", "Saved as length-001")])
@@ -57,5 +72,17 @@ fn main() {
     ("\r", "bath 1 of 3"),
     ("]", "Tied for cochineal"),
     ("", "f across: mirror × 2"),
+  ])
+
+  // Paint one green cell on a blank, with all the keys typed ahead.
+  play([("\tppppvbjjjll\r ]]", "3. woad      143 tied"), ("", "weld then woad")])
+
+  // A recipe may have any number of baths, so a brush may have any number of dips.
+  io.save("cloth/length-1001.json", with_baths(saved.utf8_lossy(), 3000))
+  play([
+    ("\t\t", "and 2,993 more baths"),
+    ("\rve", "weld +2996 more"),
+    ("xo", "bath 1 of 3000"),
+    ("u", "bath 1 of 2999"),
   ])
 }
