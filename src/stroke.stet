@@ -1,4 +1,5 @@
 // Works out the baths and bindings that give some cells a brush's dips, and leave the rest theirs.
+import arrays
 import ./dye { Dye }
 import ./fold { Cell, cell_count }
 import ./recipe { Bath, Recipe, dips_at, tied_everywhere }
@@ -7,6 +8,11 @@ import ./recipe { Bath, Recipe, dips_at, tied_everywhere }
 pub type Area = [[Bool; cell_count]; cell_count]
 
 const nowhere: Area = [[false; cell_count]; cell_count]
+
+// Returns what `at(bundle, stretch)` says of each cell.
+fn grid(at: fn(Cell, Cell) -> Bool) -> Area {
+  arrays.filled_by(stretch => arrays.filled_by(bundle => at(bundle, stretch)))
+}
 
 pub fn one_cell(bundle: Cell, stretch: Cell) -> Area {
   var area = nowhere
@@ -20,14 +26,7 @@ pub fn patch(baths: [Bath], bundle: Cell, stretch: Cell) -> Area {
 }
 
 fn cells_with(baths: [Bath], dips: [Dye]) -> Area {
-  var cells = nowhere
-  for stretch in 0..cell_count {
-    for bundle in 0..cell_count {
-      cells[stretch][bundle] = dips_at(baths, bundle, stretch) == dips
-    }
-  }
-
-  cells
+  grid((bundle, stretch) => dips_at(baths, bundle, stretch) == dips)
 }
 
 // Grows an area from side to side through the open cells, as far as it will go.
@@ -41,16 +40,9 @@ fn spread(start: Area, open: Area) -> Area {
 }
 
 fn widened(area: Area, open: Area) -> Area {
-  var wider = area
-  for stretch in 0..cell_count {
-    for bundle in 0..cell_count {
-      if open[stretch][bundle] and is_beside(area, bundle, stretch) {
-        wider[stretch][bundle] = true
-      }
-    }
-  }
-
-  wider
+  grid((bundle, stretch) => {
+    area[stretch][bundle] or (open[stretch][bundle] and is_beside(area, bundle, stretch))
+  })
 }
 
 // Unlike the cursor, this doesn't wrap round the frame.
@@ -84,14 +76,7 @@ pub fn painted(recipe: Recipe, chosen: Size, area: Area, brush: [Dye]) -> (Recip
 
 // A cell that has the brush's dips already is left alone, whichever baths it has them from.
 fn cells_to_change(baths: [Bath], area: Area, brush: [Dye]) -> Area {
-  var cells = nowhere
-  for stretch in 0..cell_count {
-    for bundle in 0..cell_count {
-      cells[stretch][bundle] = area[stretch][bundle] and dips_at(baths, bundle, stretch) != brush
-    }
-  }
-
-  cells
+  grid((bundle, stretch) => area[stretch][bundle] and dips_at(baths, bundle, stretch) != brush)
 }
 
 // Returns all the old baths in their order, among the fewest new ones that the brush needs.
@@ -147,14 +132,11 @@ fn allowed_baths(baths: [Bath], brush: [Dye]) -> List<List<Bool>> {
 }
 
 fn Step.retied(self, cells: Area) -> Bath {
-  var bath = @bath
-  for stretch in 0..cell_count {
-    for bundle in 0..cell_count {
-      if cells[stretch][bundle] { bath.bindings[stretch][bundle] = not @is_used }
-    }
-  }
+  bindings = grid((bundle, stretch) => {
+    if cells[stretch][bundle] { not @is_used } else { @bath.bindings[stretch][bundle] }
+  })
 
-  bath
+  Bath { dye: @bath.dye, bindings }
 }
 
 fn dyes_something(bath: Bath) -> Bool { bath.bindings != tied_everywhere }
