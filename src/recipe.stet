@@ -23,8 +23,15 @@ pub spec fn after_dips(dyes: [Dye]) -> Color {
 
 // The same, for code to call.
 pub fn color_of(dips: [Dye]) -> Color {
+  claim result == after_dips(dips)
+
   var color = undyed
-  for dye in dips { color = color.dipped(dye) }
+  for done, dye in dips {
+    invariant color == after_dips(dips[..done])
+
+    color = color.dipped(dye)
+  }
+
   color
 }
 
@@ -35,6 +42,8 @@ pub spec fn dyes_reaching(baths: [Bath], bundle: Cell, stretch: Cell) -> [Dye] {
 
 // Returns a cell's dips.
 pub fn dips_at(baths: [Bath], bundle: Cell, stretch: Cell) -> List<Dye> {
+  claim result == dyes_reaching(baths, bundle, stretch)
+
   baths.filter(bath => not bath.bindings[stretch][bundle]).map(bath => bath.dye)
 }
 

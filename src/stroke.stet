@@ -2,7 +2,7 @@
 import arrays
 import ./dye { Dye }
 import ./fold { Cell, cell_count }
-import ./recipe { Bath, Recipe, dips_at, tied_everywhere }
+import ./recipe { Bath, Recipe, dips_at, dyes_reaching, tied_everywhere }
 
 // Whether a stroke covers each cell of the frame, by stretch and then by bundle.
 pub type Area = [[Bool; cell_count]; cell_count]
@@ -60,9 +60,30 @@ data Step {
   is_used: Bool,     // whether it gives one of the brush's dips
 }
 
+// Whether each cell of the area has exactly the brush's dips, and every other cell has kept its
+// own.
+pub spec fn is_painted(before: [Bath], after: [Bath], area: Area, brush: [Dye]) -> Bool {
+  every stretch in 0..cell_count {
+    every bundle in 0..cell_count {
+      dyes_reaching(after, bundle, stretch)
+        == if area[stretch][bundle] { brush } else { dyes_reaching(before, bundle, stretch) }
+    }
+  }
+}
+
 // Returns the recipe after a stroke, and which of its baths is then the chosen one.
 pub fn painted(recipe: Recipe, chosen: Size, area: Area, brush: [Dye]) -> (Recipe, Size) {
   require chosen < recipe.baths.size
+  claim is_painted(recipe.baths, result.0.baths, area, brush)
+  claim result.0.across == recipe.across and result.0.along == recipe.along
+  claim result.1 < result.0.baths.size
+
+  // A stroke that has nothing to do changes nothing, and any other leaves no bath that's of no use.
+  claim if is_painted(recipe.baths, recipe.baths, area, brush) {
+    result == (recipe, chosen)
+  } else {
+    result.0.baths.size == 1 or every bath in result.0.baths { bath.bindings != tied_everywhere }
+  }
 
   cells = cells_to_change(recipe.baths, area, brush)
   if cells == nowhere { return (recipe, chosen) }
@@ -70,25 +91,61 @@ pub fn painted(recipe: Recipe, chosen: Size, area: Area, brush: [Dye]) -> (Recip
   steps = plan(recipe.baths, brush)
   baths = steps.map(step => step.retied(cells))
   kept = without_idle(baths)
+  prove every stretch in 0..cell_count {
+    every bundle in 0..cell_count {
+      dyes_reaching(baths, bundle, stretch)
+        == if cells[stretch][bundle] { brush } else { dyes_reaching(recipe.baths, bundle, stretch) }
+    }
+  } by {
+    retying_gives_dips(steps, cells, bundle, stretch)
+  }
+
   place = steps.find_where(step => step.old_index == chosen) else panic("a plan has every old bath")
   (Recipe { ..recipe, baths: kept }, min(baths[..place].count(dyes_something), kept.size - 1))
 }
 
 // A cell that has the brush's dips already is left alone, whichever baths it has them from.
 fn cells_to_change(baths: [Bath], area: Area, brush: [Dye]) -> Area {
+  claim every stretch in 0..cell_count {
+    every bundle in 0..cell_count {
+      result[stretch][bundle]
+        == (area[stretch][bundle] and dyes_reaching(baths, bundle, stretch) != brush)
+    }
+  }
+
   grid((bundle, stretch) => area[stretch][bundle] and dips_at(baths, bundle, stretch) != brush)
+}
+
+spec fn old_baths(steps: [Step]) -> [Bath] {
+  steps.filter(step => step.old_index is not none).map(step => step.bath)
+}
+
+spec fn used_dyes(steps: [Step]) -> [Dye] {
+  steps.filter(step => step.is_used).map(step => step.bath.dye)
+}
+
+spec fn new_baths_are_tied(steps: [Step]) -> Bool {
+  every step in steps {
+    step.old_index is not none or step.bath.bindings == tied_everywhere
+  }
 }
 
 // Returns all the old baths in their order, among the fewest new ones that the brush needs.
 fn plan(baths: [Bath], brush: [Dye]) -> List<Step> {
+  claim old_baths(result) == baths and used_dyes(result) == brush and new_baths_are_tied(result)
+
   allowed = allowed_baths(baths, brush)
   var steps = List<Step>(), next_bath: Size = 0, next_dip: Size = 0
   for dip, dye in brush {
+    invariant next_bath <= baths.size and next_dip <= dip and new_baths_are_tied(steps)
+    invariant old_baths(steps) == baths[..next_bath] and used_dyes(steps) == brush[..next_dip]
+
     // If the earliest bath of this dye leaves too few for the later dips, so do all the others.
     at = next_bath + (baths[next_bath..].find_where(bath => bath.dye == dye) else continue)
     if not allowed[dip][next_bath] { continue }
 
     steps += passed_over(baths, next_bath, at) + added(brush[next_dip..dip])
+    prove old_baths(steps) == baths[..at] and used_dyes(steps) == brush[..dip]
     steps.push(Step { bath: baths[at], old_index: at, is_used: true })
     (next_bath, next_dip) = (at + 1, dip + 1)
   }
@@ -97,6 +154,11 @@ fn plan(baths: [Bath], brush: [Dye]) -> List<Step> {
 }
 
 fn passed_over(baths: [Bath], from: Size, to: Size) -> List<Step> {
+  require from <= to <= baths.size
+  claim old_baths(result) == baths[from..to]
+    and used_dyes(result) == []
+    and new_baths_are_tied(result)
+
   List.filled_by(to - from, n => Step {
     bath: baths[from + n],
     old_index: from + n,
@@ -105,6 +167,8 @@ fn passed_over(baths: [Bath], from: Size, to: Size) -> List<Step> {
 }
 
 fn added(dyes: [Dye]) -> List<Step> {
+  claim old_baths(result) == [] and used_dyes(result) == dyes and new_baths_are_tied(result)
+
   dyes.map(dye => {
     Step { bath: Bath { dye, bindings: tied_everywhere }, old_index: none, is_used: true }
   })
@@ -132,6 +196,14 @@ fn allowed_baths(baths: [Bath], brush: [Dye]) -> List<List<Bool>> {
 }
 
 fn Step.retied(self, cells: Area) -> Bath {
+  claim result.dye == @bath.dye
+  claim every stretch in 0..cell_count {
+    every bundle in 0..cell_count {
+      result.bindings[stretch][bundle]
+        == if cells[stretch][bundle] { not @is_used } else { @bath.bindings[stretch][bundle] }
+    }
+  }
+
   bindings = grid((bundle, stretch) => {
     if cells[stretch][bundle] { not @is_used } else { @bath.bindings[stretch][bundle] }
   })
@@ -139,10 +211,42 @@ fn Step.retied(self, cells: Area) -> Bath {
   Bath { dye: @bath.dye, bindings }
 }
 
+proof fn retying_gives_dips(steps: [Step], cells: Area, bundle: Cell, stretch: Cell) {
+  require new_baths_are_tied(steps)
+  claim dyes_reaching(steps.map(step => step.retied(cells)), bundle, stretch)
+    == if cells[stretch][bundle] {
+      used_dyes(steps)
+    } else {
+      dyes_reaching(old_baths(steps), bundle, stretch)
+    }
+
+  if not steps.is_empty() {
+    retying_gives_dips(steps[..steps.size - 1], cells, bundle, stretch)
+  }
+}
+
 fn dyes_something(bath: Bath) -> Bool { bath.bindings != tied_everywhere }
 
 // A recipe needs a bath, so the first stays if none of them dyes anything.
 fn without_idle(baths: [Bath]) -> List<Bath> {
+  require not baths.is_empty()
+  claim every stretch in 0..cell_count {
+    every bundle in 0..cell_count {
+      dyes_reaching(result, bundle, stretch) == dyes_reaching(baths, bundle, stretch)
+    }
+  } by {
+    idle_baths_give_no_dips(baths, bundle, stretch)
+  }
+
   kept = baths.filter(dyes_something)
   if kept.is_empty() { [baths[0]] } else { kept }
+}
+
+proof fn idle_baths_give_no_dips(baths: [Bath], bundle: Cell, stretch: Cell) {
+  claim dyes_reaching(baths.filter(dyes_something), bundle, stretch)
+    == dyes_reaching(baths, bundle, stretch)
+
+  if not baths.is_empty() {
+    idle_baths_give_no_dips(baths[..baths.size - 1], bundle, stretch)
+  }
 }
