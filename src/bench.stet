@@ -2,8 +2,8 @@
 // or its cells are painted in their finished colors.
 import ./dye { Dye }
 import ./fold { Cell, cell_count }
-import ./recipe { Bath, Recipe, dips_at, no_bindings }
-import ./stroke { one_cell, painted, patch }
+import ./recipe { Bath, Recipe, dips_at, dyes_reaching, no_bindings }
+import ./stroke { is_painted, one_cell, painted, patch }
 
 // A recipe, and which of its baths the frame shows the bindings for.
 pub data Draft { recipe: Recipe, bath: Size } where bath < recipe.baths.size
@@ -19,6 +19,7 @@ pub type Bench {
   pub readonly brush: List<Dye> = [],  // the dips that a painted cell gets
   history: List<Earlier> = [],
 }
+  claim every method except [load_brush, pick_up] { @brush == old @brush }
 
 pub type Edit =
   | toggle_binding
@@ -54,7 +55,11 @@ pub fn Bench.choose_bath(edit self, steps: i8) {
 
 pub fn Bench.load_brush(edit self, take dips: List<Dye>) { @brush = dips }
 
-pub fn Bench.pick_up(edit self) { @brush = dips_at(@draft.recipe.baths, @bundle, @stretch) }
+pub fn Bench.pick_up(edit self) {
+  claim @brush == dyes_reaching(@draft.recipe.baths, @bundle, @stretch)
+
+  @brush = dips_at(@draft.recipe.baths, @bundle, @stretch)
+}
 
 pub fn Bench.apply(edit self, change: Edit) {
   // Tying or untying reaches only the cursor's cell, and only for the chosen bath.
@@ -75,6 +80,20 @@ pub fn Bench.apply(edit self, change: Edit) {
   spec was_bound = before.current().bindings[old @stretch][old @bundle]
   claim if change is :toggle_binding { @draft.current().bindings[@stretch][@bundle] != was_bound }
   claim if change is :carry(_, _) { @draft.current().bindings[@stretch][@bundle] == was_bound }
+
+  // A stroke gives its cells the brush's dips, and every other cell keeps its own.
+  claim if change is :paint | :paint_next(_, _) {
+    is_painted(before.recipe.baths, @draft.recipe.baths, one_cell(@bundle, @stretch), @brush)
+  }
+
+  claim if change is :fill {
+    is_painted(
+      before.recipe.baths,
+      @draft.recipe.baths,
+      patch(before.recipe.baths, @bundle, @stretch),
+      @brush,
+    )
+  }
 
   // A recipe that another replaces isn't forgotten.
   claim if change is :start_from(other) and other != before.recipe {

@@ -15,24 +15,69 @@ fn grid(at: fn(Cell, Cell) -> Bool) -> Area {
 }
 
 pub fn one_cell(bundle: Cell, stretch: Cell) -> Area {
+  claim every y in 0..cell_count {
+    every x in 0..cell_count { result[y][x] == (x == bundle and y == stretch) }
+  }
+
   var area = nowhere
   area[stretch][bundle] = true
   area
 }
 
+spec fn is_within(inner: Area, outer: Area) -> Bool {
+  every stretch in 0..cell_count {
+    every bundle in 0..cell_count { outer[stretch][bundle] or not inner[stretch][bundle] }
+  }
+}
+
+// Whether the area has both or neither of any two open cells that are side by side.
+spec fn is_closed(area: Area, open: Area) -> Bool {
+  every a in 0..cell_count {
+    every b in 1..cell_count {
+      (if open[a][b - 1] and open[a][b] { area[a][b - 1] == area[a][b] })
+        and (if open[b - 1][a] and open[b][a] { area[b - 1][a] == area[b][a] })
+    }
+  }
+}
+
 // Returns a cell, and all that are joined to it, side to side, through cells with the same dips.
 pub fn patch(baths: [Bath], bundle: Cell, stretch: Cell) -> Area {
+  spec alike = cells_with(baths, dips_at(baths, bundle, stretch))
+  claim result[stretch][bundle] and is_within(result, alike) and is_closed(result, alike)
+
+  // It's the smallest such area, so it has no cell that isn't joined to the first.
+  claim every other: Area {
+    if other[stretch][bundle] and is_closed(other, alike) { is_within(result, other) }
+  }
+
   spread(one_cell(bundle, stretch), cells_with(baths, dips_at(baths, bundle, stretch)))
 }
 
 fn cells_with(baths: [Bath], dips: [Dye]) -> Area {
+  claim every stretch in 0..cell_count {
+    every bundle in 0..cell_count {
+      result[stretch][bundle] == (dyes_reaching(baths, bundle, stretch) == dips)
+    }
+  }
+
   grid((bundle, stretch) => dips_at(baths, bundle, stretch) == dips)
 }
 
 // Grows an area from side to side through the open cells, as far as it will go.
 fn spread(start: Area, open: Area) -> Area {
+  proved require is_within(start, open)
+  claim is_within(start, result) and is_within(result, open) and is_closed(result, open)
+  claim every other: Area {
+    if is_within(start, other) and is_closed(other, open) { is_within(result, other) }
+  }
+
   var area = start
   loop {
+    invariant is_within(start, area) and is_within(area, open)
+    invariant every other: Area {
+      if is_within(start, other) and is_closed(other, open) { is_within(area, other) }
+    }
+
     wider = widened(area, open)
     if wider == area { return area }
     area = wider
@@ -40,6 +85,13 @@ fn spread(start: Area, open: Area) -> Area {
 }
 
 fn widened(area: Area, open: Area) -> Area {
+  claim every stretch in 0..cell_count {
+    every bundle in 0..cell_count {
+      result[stretch][bundle]
+        == (area[stretch][bundle] or (open[stretch][bundle] and is_beside(area, bundle, stretch)))
+    }
+  }
+
   grid((bundle, stretch) => {
     area[stretch][bundle] or (open[stretch][bundle] and is_beside(area, bundle, stretch))
   })
