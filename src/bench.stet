@@ -20,6 +20,9 @@ pub type Bench {
   history: List<Earlier> = [],
 }
   claim every method except [load_brush, pick_up] { @brush == old @brush }
+  claim every method except [apply, undo] {
+    @draft.recipe == old @draft.recipe and @history == old @history
+  }
 
 pub type Edit =
   | toggle_binding
@@ -61,6 +64,9 @@ pub fn Bench.pick_up(edit self) {
   @brush = dips_at(@draft.recipe.baths, @bundle, @stretch)
 }
 
+// The drafts that undo goes back to, with the latest last.
+spec fn Bench.past(self) -> [Draft] { @history.map(earlier => earlier.draft.value) }
+
 pub fn Bench.apply(edit self, change: Edit) {
   // Tying or untying reaches only the cursor's cell, and only for the chosen bath.
   spec before = old @draft
@@ -93,6 +99,13 @@ pub fn Bench.apply(edit self, change: Edit) {
       patch(before.recipe.baths, @bundle, @stretch),
       @brush,
     )
+  }
+
+  // Any change to the recipe is one step to undo, and an edit that changes nothing is none.
+  claim if @draft.recipe == before.recipe {
+    @past() == (old self).past()
+  } else {
+    @past() == (old self).past() + [before]
   }
 
   // A recipe that another replaces isn't forgotten.
@@ -148,6 +161,9 @@ pub fn Bench.apply(edit self, change: Edit) {
 
 // Returns false if there's nothing to undo.
 pub fn Bench.undo(edit self) -> Bool {
+  claim result == ((old self).past().size > 0)
+  claim if result { @past() + [@draft] == (old self).past() } else { self == old self }
+
   @draft = (@history.pop() else return false).draft.into_owned()
   true
 }
