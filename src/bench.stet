@@ -3,7 +3,7 @@
 import ./dye { Dye }
 import ./fold { Cell, cell_count }
 import ./recipe { Bath, Recipe, dips_at, dyes_reaching, no_bindings }
-import ./stroke { is_painted, one_cell, painted, patch }
+import ./stroke { is_painted, is_tidy, one_cell, painted, patch }
 
 // A recipe, and which of its baths the frame shows the bindings for.
 pub data Draft { recipe: Recipe, bath: Size } where bath < recipe.baths.size
@@ -99,6 +99,15 @@ pub fn Bench.apply(edit self, change: Edit) {
       patch(before.recipe.baths, @bundle, @stretch),
       @brush,
     )
+  }
+
+  // A stroke that has nothing to do changes nothing, and any other leaves no bath that's of no use.
+  claim if change is :paint | :paint_next(_, _) | :fill {
+    if dyes_reaching(before.recipe.baths, @bundle, @stretch) == @brush {
+      @draft == before
+    } else {
+      is_tidy(@draft.recipe.baths)
+    }
   }
 
   // Any change to the recipe is one step to undo, and an edit that changes nothing is none.

@@ -123,6 +123,10 @@ pub spec fn is_painted(before: [Bath], after: [Bath], area: Area, brush: [Dye]) 
   }
 }
 
+pub spec fn is_tidy(baths: [Bath]) -> Bool {
+  baths.size == 1 or every bath in baths { bath.bindings != tied_everywhere }
+}
+
 // Returns the recipe after a stroke, and which of its baths is then the chosen one.
 pub fn painted(recipe: Recipe, chosen: Size, area: Area, brush: [Dye]) -> (Recipe, Size) {
   require chosen < recipe.baths.size
@@ -134,7 +138,7 @@ pub fn painted(recipe: Recipe, chosen: Size, area: Area, brush: [Dye]) -> (Recip
   claim if is_painted(recipe.baths, recipe.baths, area, brush) {
     result == (recipe, chosen)
   } else {
-    result.0.baths.size == 1 or every bath in result.0.baths { bath.bindings != tied_everywhere }
+    is_tidy(result.0.baths)
   }
 
   cells = cells_to_change(recipe.baths, area, brush)
