@@ -126,6 +126,8 @@ pub fn App.switch_mode(edit self) {
 
 pub fn App.open_palette(edit self) { @dialog = :palette(Swatch.for_brush(@bench.brush)) }
 
+pub fn App.is_palette_open(self) -> Bool { @dialog is some(:palette(_)) }
+
 // Once the draft has changed again, u is no longer the way back to a recipe that was replaced.
 fn App.withdraw_way_back(edit self) {
   if @notice is some(:recipe_replaced(_)) { @notice = none }

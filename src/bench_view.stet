@@ -68,7 +68,12 @@ pub fn show(edit app: App, ink: Ink) {
     if columns >= wide_width { show_loom(app.loom, none, ink) }
   }))
 
-  show_hints(if app.mode is :tying { tying_hints } else { painting_hints })
+  if app.is_palette_open() {
+    ui.label("")
+  } else {
+    show_hints(if app.mode is :tying { tying_hints } else { painting_hints })
+  }
+
   handle_keys(edit app)
 }
 

@@ -94,7 +94,15 @@ fn show_header(app: App) {
 }
 
 fn show_footer(edit app: App) {
-  notice = app.notice else return show_hints([
+  notice = app.notice.map(shown => app.wording(shown))
+
+  // The timer is named after the notice, so a new notice gets its full time.
+  if notice is some(name) and ui.after(name, notice_time) { app.notice = none }
+
+  // The palette takes every key, so nothing else may offer one.
+  if app.is_palette_open() { return ui.label("") }
+
+  text = notice else return show_hints([
     ("Tab", "next room"),
     ("s", "save a length"),
     ("- +", "pace"),
@@ -102,9 +110,5 @@ fn show_footer(edit app: App) {
     ("q", "quit"),
   ])
 
-  text = app.wording(notice)
   ui.text(text, style: Style { color: :cyan })
-
-  // The timer is named after the notice, so a new notice gets its full time.
-  if ui.after(text, notice_time) { app.notice = none }
 }
