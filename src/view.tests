@@ -243,7 +243,7 @@ test "leafing through the pattern book leaves nothing to lose" {
 }
 
 test "every room shows the same cloth with a grain, or in shades, as in exact color" {
-  keys = each("", "\t", back_tab)
+  keys = each("", "\t", "\tv", back_tab)
   [plain, grained, shaded] = [exact, :color(4), :shades].map(ink => {
     var player = Player(ink, (132, 30))
     player.app.bench.apply(:start_from(speckled()))
@@ -271,15 +271,16 @@ test "every room shows the same cloth with a grain, or in shades, as in exact co
 test "no width of terminal cuts a thread off" {
   var player = Player(exact)
   for _ in 0..pick_count { player.app.weave() }
-  _ = player.press(each("", "\t", back_tab))
+  _ = player.press(each("", "\t", "\tv", back_tab))
   for width in 78..=135 {
     player.session.resize((width, 22))
     widths = Set.of(picks_in(player.glyphs()).map(row => row.size)).keys()
     if width < 80 {
       expect widths.is_empty()
     } else if player.app.room is :bench and width >= 132 {
-      // The preview is beside the loom's cloth, and goes on down past its weights.
-      expect widths == [2 * 48, 48]
+      // The preview is beside the loom's cloth, and goes on down past its weights. While
+      // painting, it starts a line lower, below the brush.
+      expect widths == if player.app.mode is :tying { [2 * 48, 48] } else { [48, 2 * 48] }
     } else {
       expect widths == [48]
     }
