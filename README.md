@@ -12,15 +12,20 @@ It needs a terminal of at least 80 by 22, and looks best in 24-bit color. At 132
 Tab goes from room to room, `-` and `+` set the loom's pace, `s` saves a length, `?` lists every key and `q` quits. `h`, `j`, `k` and `l` work as arrows.
 
 - **Loom.** Eight weights hold six threads each, and the threads keep going slack or tight. Choose a weight with ← and → or `1` to `8`. Then ↑ adds a stone and ↓ takes one off. Keep them even for a fine feathered edge, or pull them out on purpose.
-- **Dye bench.** Each column of the frame is a bundle, and each row is a stretch of it. Space ties or unties a cell for the chosen bath, and Shift with an arrow drags that along. `a` adds a bath, `[` and `]` choose one, and `d` changes its dye. `f` and `g` fold the warp across and along. `p` leafs through a pattern book, `u` undoes, and Enter sends the warp to the loom.
+- **Dye bench.** Each column of the frame is a bundle, and each row is a stretch of it. The cursor's cell lies between ▶ and ◀. Space ties or unties a cell for the chosen bath, and Shift with an arrow drags that along. `a` adds a bath, `[` and `]` choose one, and `d` changes its dye. `f` and `g` fold the warp across and along. `p` leafs through a pattern book, `u` undoes, and Enter sends the warp to the loom.
+- **Painting.** At the bench, `v` switches between tying and painting. While you paint, the frame shows each cell's finished color, and the baths and bindings are worked out for you. A cell's *dips* are the dyes that reach it, in order, and the brush is such a list, which starts as plain cotton. `b` opens a palette, where the arrows move, Enter takes a swatch and Esc keeps the old brush. `e` picks up the dips of the cursor's cell. Space paints that cell, Shift with an arrow paints as you move, and `o` fills the patch of joined cells that have the same dips. A stroke uses the baths that are there, adds as few as it can, and removes any that are tied everywhere. One `u` undoes all of that, and the result is an ordinary recipe.
 - **Shelf.** Every finished length comes here. `s` saves it with its recipe as a JSON file, and Enter takes the recipe back to the bench.
 
 For a first cloth of your own, press Tab, and `p` four times for a blank frame. Press Space and drag out a shape, which will stay white. Press `a` for a second bath, untie part of the shape to turn it pale blue, and press Enter.
+
+Or paint it. On the blank frame, press `v` and `b`, and choose weld then woad, which makes green. Draw with Space and Shift-arrows, press `v` to see how it's tied, and press Enter.
 
 ## What's proved
 Each line ends with where its proof stops. None of them reaches the screen or the keys.
 
 - **Dye.** A stretch of thread takes color from just the baths in which it was unbound, in their order. One that's bound throughout stays undyed. Tying or untying a cell changes no other binding, in that bath or another. What one dip does to a color is only tested.
+- **Painting.** A painted cell gets exactly the brush's dips, in order, and every other cell keeps its own. A swatch's color comes from its dips by the same rule as a thread's. A fill reaches just the cells that are joined to the cursor's, side to side, through the same dips. A stroke with nothing to do changes nothing, and any other leaves no bath that's tied everywhere, unless it's the only one. No edit or undo changes the brush. That a stroke always finishes, that it adds the fewest baths, where they go and which is then chosen are only tested, against a slow model.
+- **Undo.** Each edit that changes the recipe, a whole stroke included, is one step, and undoing it gives back exactly the recipe and the chosen bath from before. An edit that changes nothing leaves no step. That `u` reaches it is only tested.
 - **Threads.** Every prepared thread appears exactly once across the cloth, whatever the folds. Which repeats and mirror images each fold makes is only tested.
 - **Order of colors.** Each pick lies further along a thread than the one before, no stretch is jumped over or falls off an end, and a pick shows only the colors of the thread that lies in it. Each of a thread's colors shows in some pick, to within a seventh of the range of red, green and blue. The exact mix at a soft edge is only tested.
 - **Weaving.** At each pick, every thread creeps toward where its own tension pulls it, and the picks already woven stay as they were. How tension drifts is only tested.
@@ -31,8 +36,8 @@ Each line ends with where its proof stops. None of them reaches the screen or th
 
 ## What's only tested
 As well as what's named above:
-- **The screen.** Tests read the colors back, cell by cell, from the loom at every pick, the tying frame at every bath, the preview under every pair of folds, and the shelf as it unrolls and after a restart. They also try each room in shades, with a grain, and at widths from 78 to 135.
-- **The bench's other edits,** and undo.
+- **The screen.** Tests read the colors back, cell by cell, from the loom at every pick, the tying frame at every bath, the painting frame, all 91 swatches, the preview under every pair of folds, and the shelf as it unrolls and after a restart. They also try each room in shades, with a grain, and at widths from 78 to 135.
+- **The bench's other edits,** and that no key gets past the palette.
 - **Notices:** that a key does what a notice offers it for, for as long as the notice is up.
 - **The disk:** several saves at once, a failing disk, files that are removed, renamed or damaged while the program runs, a power cut at each step of a save, and that a file in today's format keeps its colors.
 
