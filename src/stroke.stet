@@ -1,5 +1,4 @@
 // Works out the baths and bindings that give some cells a brush's dips, and leave the rest theirs.
-import arrays
 import ./dye { Dye }
 import ./fold { Cell, cell_count }
 import ./recipe { Bath, Recipe, dips_at, dyes_reaching, tied_everywhere }
@@ -11,7 +10,14 @@ const nowhere: Area = [[false; cell_count]; cell_count]
 
 // Returns what `at(bundle, stretch)` says of each cell.
 fn grid(at: fn(Cell, Cell) -> Bool) -> Area {
-  arrays.filled_by(stretch => arrays.filled_by(bundle => at(bundle, stretch)))
+  var area = nowhere
+  for stretch in 0..cell_count {
+    var row = [false; cell_count]
+    for bundle in 0..cell_count { row[bundle] = at(bundle, stretch) }
+    area[stretch] = row
+  }
+
+  area
 }
 
 pub fn one_cell(bundle: Cell, stretch: Cell) -> Area {
@@ -286,6 +292,7 @@ fn dyes_something(bath: Bath) -> Bool { bath.bindings != tied_everywhere }
 // A recipe needs a bath, so the first stays if none of them dyes anything.
 fn without_idle(baths: [Bath]) -> List<Bath> {
   require not baths.is_empty()
+  claim is_tidy(result)
   claim every stretch in 0..cell_count {
     every bundle in 0..cell_count {
       dyes_reaching(result, bundle, stretch) == dyes_reaching(baths, bundle, stretch)
