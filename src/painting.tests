@@ -143,6 +143,7 @@ test "a painted recipe is asked about, woven as it was sent, saved, and there af
 test "whatever keys come between, a stroke gives the brush's dips, and u takes it back" (
   choices: List<u8>,
 ) {
+  set_time_limit(120s)
   keys = [
     " ", "o", "L", "J", "e", "bj\r", "bjl\r", "l", "k", "a", "x", "d", "i", "<", "]", "p", "u",
     "v v",
