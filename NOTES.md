@@ -1,7 +1,7 @@
 # Notes
 
 ## Open questions
-- When a stroke removes the chosen bath, "the next that remains" is chosen. May that be a bath that the same stroke added? Here it may: it's whichever comes next in the new sequence.
+- May a slid thread creep as far as an unslid one? A slide of 4 picks and a creep of 6 would push colors off the end of a length, against rule 2. So here the two together stop at the 6-pick margin, and a thread that's slid 4 down can creep only 2 further down.
 
 ## Rules that must always hold
 1. A stretch of thread takes color only from the baths in which I left it unbound, in the order that I chose.
@@ -13,15 +13,20 @@
 7. A cell that I paint gets exactly the brush's dips, in order, and every other cell keeps its own. A cell's dips are the dyes of the baths where it's unbound.
 8. Painted color comes only from the baths where a stretch was unbound, so what I paint is what's woven.
 9. Undo gives me back exactly the recipe that I had.
+10. Sliding a bundle moves no other bundle's threads, and changes no cell's dips.
+11. A length that I saved before there were slides looks just as it did.
 
 ## Other rules
-- A warp has 48 threads in 12 bundles, and a length has 108 picks, of which 6 at each end are plain cotton. A thread never shifts further than that margin.
+- A warp has 48 threads in 12 bundles, and a length has 108 picks, of which 6 at each end are plain cotton. A thread never shifts further than that margin, by its slide and its creep together.
+- A slide belongs to a bundle, and moves all four of its threads the same way along their whole length, whatever the folds. Only `z` and `Z` change one, and a press beyond 4 picks leaves nothing to undo. The book's recipes have none.
+- A thread starts from its slid place, and even tension holds it within three quarters of a pick of there.
+- The preview's marks follow the cursor's cell as it slides. The preview reaches into a margin only as far as a bundle is slid into it.
 - No dye bleeds under a binding. Where two colors of one thread meet inside a pick, the screen shows a mix of the two.
 - A dye mostly filters the color below it, and partly covers it, so the later of two baths shows more.
 - A recipe has at least one bath, and there's no upper limit. A bath that `a` adds starts with the bindings of the one that was chosen.
 - A stroke leaves alone a cell that has the brush's dips already. If that's all of its cells, nothing changes, and there's nothing to undo.
 - A stroke keeps the old baths in their order, and adds the fewest new ones, tied everywhere else. Each dip in turn takes the earliest old bath that still allows that fewest. New baths go just before the next old bath that the brush uses, or else at the end. Painted cells are unbound in just those baths.
-- After a stroke, every bath that's tied everywhere goes. If that's all of them, the first stays. The chosen bath stays chosen, or if it went, the next that remains, or else the last.
+- After a stroke, every bath that's tied everywhere goes. If that's all of them, the first stays. The chosen bath stays chosen, or if it went, the next that remains, which may be one that the stroke added, or else the last.
 - The brush starts as plain cotton, and only `b` and `e` change it. Only `v` switches between tying and painting. Neither the brush nor the mode is saved.
 - The palette opens at the brush's swatch, or at plain cotton if the brush has more than two dips. Its arrows wrap round. While it's open, the loom keeps weaving, only its own keys work, and the hints and any notice are hidden.
 - A weight has 1 to 9 stones, and stays as it is from one length to the next.
@@ -29,12 +34,14 @@
 - An idle loom weaves its last recipe again, and can't be stopped.
 - Away from the shelf, `s` saves the length that was finished last. A length is saved as the first free name from length-001.json on, and again only if its file has gone, has changed or can't be read. The shelf calls a length unsaved again once another has taken its name.
 - If the disk fails at the very end of a save, the program says "Not saved" and leaves the doubtful file alone, so trying again may make a second copy.
-- A saved file has no checksum, so it can be edited by hand.
+- A saved file has no checksum, so it can be edited by hand. One that gives no slides has none, and one with a slide beyond 4 picks is reported and left alone.
+- A file's picks say where each thread lay, slide included. So editing a slide by hand changes the recipe, and moves nothing in that length.
 - The shelf starts with every .json file in the folder. If the folder is there but can't be listed, the program exits with 1.
-- The shelf calls a length feathered, blurred, misty or wild, by how far its threads strayed on average.
+- The shelf calls a length feathered, blurred, misty or wild, by how far its threads strayed from their slid places on average.
 - `q` asks first if there's an unsaved length, or a recipe of your own that hasn't been woven. That includes one that a recipe from the book or the shelf has replaced on the bench, but not an earlier draft that you went on to edit.
 - `q` doesn't read saved files back, so it doesn't ask about one that was removed or damaged while the program ran.
 - Ctrl-C, a signal or a closed terminal ends the program at once, and unsaved work is lost.
 - A notice stays for 6 seconds, and offers a key only while that key does what it says. A finished length isn't announced over another notice.
 - The shelf lists a recipe's first 7 baths, and says how many more there are. The bench has them all.
+- The shelf says how many of a recipe's bundles are slid, if any are.
 - With 16 colors or none, cloth, the painting frame, the brush and the palette are drawn in shades of gray. The tying frame then shows a shade only in the cursor's cell.
