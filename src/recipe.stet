@@ -12,7 +12,15 @@ pub data Bath { dye: Dye, bindings: Bindings }
 
 pub fn Bath.bound_count(self) -> Int { @bindings.sum(row => row.count(is_bound => is_bound)) }
 
-pub data Recipe { across: Fold, along: Fold, baths: List<Bath> }
+// How many picks a bundle is slid down the cloth, once it's dyed and unfolded. Up is negative.
+const max_slide = 4
+pub type Slide = Int where -max_slide <= it <= max_slide
+pub type Slides = [Slide; cell_count]
+
+pub const no_slides: Slides = [0; cell_count]
+
+// Files that were saved before there were slides rely on the default.
+pub data Recipe { across: Fold, along: Fold, baths: List<Bath>, slides: Slides = no_slides }
   where not baths.is_empty(), "a recipe needs a bath"
 
 // The color of plain cotton that has been dipped in each of these dyes in turn.

@@ -4,11 +4,12 @@ import tasks
 import ./dye { rgb }
 import ./loom { Loom }
 import ./patterns { Pattern }
+import ./recipe { Recipe, Slides, no_slides }
 
 with Fs, Disk, FileInfo, FileControl = FakeDisk.new()
 
-fn woven(pattern: Pattern) -> Cloth {
-  var loom = Loom(pattern.recipe(), 1)
+fn woven(pattern: Pattern, slides: Slides = no_slides) -> Cloth {
+  var loom = Loom(Recipe { ..pattern.recipe(), slides }, 1)
   loop {
     if loom.advance() is some(length) { return length }
   }
@@ -52,6 +53,23 @@ test "a file in which a thread jumps backward is refused" {
   (_, some(after)) = picks.cut(',') else panic("it has only one thread")
   Fs.files["cloth/edited.json"] = concat([before, `"picks":[[90,`, after])
   expect load("cloth").lengths.is_empty() and load("cloth").problems.size == 1
+}
+
+test "slides come back with their recipe" {
+  slides: Slides = [-4, -3, -2, -1, 0, 1, 2, 3, 4, 0, 0, 1]
+  _ = save("cloth", woven(:rain, slides))
+  expect load("cloth").lengths.map(length => length.cloth.recipe.slides) == [slides]
+}
+
+test "a file is reported and left alone unless each bundle has one slide within the limit" {
+  bad = encode(woven(:blank))
+    .replace(`"slides":[0,`, `"slides":[` + each("5,", "-5,", "1.5,", "", "0,0,"))
+  Fs.write_file("cloth/edited.json", bad)
+  contents = load("cloth")
+  expect contents.lengths.is_empty() and contents.problems.size == 1
+  expect contents.problems[0].starts_with("edited.json: ")
+    and contents.problems[0].contains("slides")
+  expect Fs.files["cloth/edited.json"] == bad.bytes
 }
 
 test "saves at the same time all get a file of their own" {
@@ -130,6 +148,7 @@ test "a file that was saved earlier still gives the same cloth" {
     `]}`,
   ])
 
+  expect load("cloth").lengths[0].cloth.recipe.slides == [0; 12]
   rows = load("cloth").lengths[0].cloth.rows()
   (cotton, yellow, dark) = (rgb(244, 237, 212), rgb(241, 204, 62), rgb(32, 52, 59))
   expect rows.map(row => row[3])
