@@ -110,10 +110,17 @@ test "while painting, the frame says so, and shows each cell after all the baths
   expect_true_frame(edit player, baths[..2], cursor)
 }
 
+// Returns the stretch of a bundle that's this many picks below the top of an unslid pattern.
+fn stretch_at(recipe: Recipe, bundle: Cell, pick: Int) -> Cell? {
+  unslid = pick - recipe.slides[bundle]
+  if 0 <= unslid < 96 { recipe.along.locate(unslid / 2).0 } else { none }
+}
+
 // Returns the picks that these segments of the warp would make if no thread crept.
-fn unfolded(recipe: Recipe, first: Size, count: Size) -> List<List<Color>> {
+fn unfolded(recipe: Recipe, first: Int, count: Size) -> List<List<Color>> {
   List.filled_by(2 * count, pick => List.filled_by(48, column => {
-    dyed(recipe.baths, recipe.across.locate(column).0, recipe.along.locate(first + pick / 2).0)
+    bundle = recipe.across.locate(column).0
+    dyed(recipe.baths, bundle, stretch_at(recipe, bundle, 2 * first + pick) else return undyed)
   }))
 }
 

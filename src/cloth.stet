@@ -5,15 +5,15 @@
 import json { Json }
 import ./dye { Color, undyed }
 import ./fold { Place }
-import ./recipe { Recipe }
+import ./recipe { Recipe, Slide }
 import ./warp { Thread, Warp, segment_count, thread_count }
 
 pub const steps_per_pick = 16
 pub const picks_per_segment = 2
 const steps_per_segment = steps_per_pick * picks_per_segment
 
-// Each thread has this many picks of plain cotton at both ends. That's as far as it can shift, so
-// its whole pattern always lands in the cloth.
+// Each thread has this many picks of plain cotton at both ends. That's as far as it can shift, by
+// its slide and its creep together, so its whole pattern always lands in the cloth.
 pub const margin = 6
 pub const pick_count = margin + segment_count * picks_per_segment + margin
 pub const max_shift = margin * steps_per_pick
@@ -21,10 +21,19 @@ pub const max_shift = margin * steps_per_pick
 // How many steps a thread can creep in one pick. It's less than a pick, so no thread runs backward.
 const max_creep = 4
 
-// How many steps a thread's pattern is ahead of where it should be.
+// How many steps a thread's pattern is ahead of the middle of the length, slide included.
 pub type Shift = i8 where -max_shift <= it <= max_shift
 pub type Shifts = [Shift; thread_count]
 pub type Pick = Int where 0 <= it < pick_count
+
+// Returns the shift of a thread that lies just where it was slid to.
+pub fn slid_place(slide: Slide) -> Shift { Shift(-slide * steps_per_pick) }
+
+fn slid_places(recipe: Recipe) -> Shifts {
+  var places: Shifts = [0; thread_count]
+  for column in 0..thread_count { places[column] = slid_place(recipe.slide_at(column)) }
+  places
+}
 
 // A point of a thread, in steps from its pattern's start.
 type Position = Int where -2 * max_shift <= it < pick_count * steps_per_pick
@@ -44,10 +53,16 @@ pub fn Cloth.new(take recipe: Recipe) -> Cloth { Cloth { recipe, picks: [] } }
 
 pub fn Cloth.is_finished(self) -> Bool { @picks.size == pick_count }
 
-// Whether the newest pick brought a thread as near to `pull` as it can creep. It starts in line.
+// Whether the newest pick brought a thread as near to `pull` as it can creep. It starts from its
+// slid place.
 pub spec fn Cloth.followed(self, column: Place, pull: Int) -> Bool {
   newest = @picks.last() else return false
-  from = if @picks.size == 1 { 0 } else { Int(@picks[@picks.size - 2][column]) }
+  from = if @picks.size == 1 {
+    Int(slid_place(@recipe.slide_at(column)))
+  } else {
+    Int(@picks[@picks.size - 2][column])
+  }
+
   to = Int(newest[column])
   min(from, pull) <= to <= max(from, pull) and (to == pull or (to - from).abs() == max_creep)
 }
@@ -73,7 +88,8 @@ fn crept(shift: Shift, pull: Shift) -> Shift {
 
 // The part of a thread that isn't woven yet hangs from where the last pick left it.
 fn Cloth.shift(self, pick: Pick, column: Place) -> Shift {
-  if @picks.is_empty() { 0 } else { @picks[min(pick, @picks.size - 1)][column] }
+  if @picks.is_empty() { return slid_place(@recipe.slide_at(column)) }
+  @picks[min(pick, @picks.size - 1)][column]
 }
 
 // Returns the point of a thread that lies at the top of a pick.
@@ -188,9 +204,14 @@ spec fn Cloth.pick_showing(self, column: Place, segment: Place, from: Pick) -> P
   @pick_showing(column, segment, from + 1)
 }
 
-// Returns a word for how far the threads strayed, on the whole.
+// Returns a word for how far the threads strayed from their slid places, on the whole.
 pub fn Cloth.character(self) -> Str {
-  strayed = @picks.sum(shifts => shifts.sum(shift => Int(shift).abs()))
+  places = slid_places(@recipe)
+  var strayed = 0
+  for shifts in @picks {
+    for column, shift in shifts { strayed += (Int(shift) - places[column]).abs() }
+  }
+
   character_for(strayed / (pick_count * thread_count))
 }
 

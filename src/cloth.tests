@@ -1,5 +1,5 @@
 import ./dye { Dye }
-import ./fold { cell_count }
+import ./fold { Cell, Fold, cell_count }
 import ./recipe { Bath }
 
 // Each stretch is unbound in a bath of its own, so it differs from its neighbors.
@@ -14,8 +14,8 @@ fn stripes() -> Recipe {
 }
 
 // Weaves a whole length, and pulls every thread by each of the shifts in turn, for `hold` picks.
-fn woven(pulls: [Shift], hold: Size) -> Cloth {
-  var cloth = Cloth(stripes())
+fn woven(pulls: [Shift], hold: Size, slide: Slide = 0) -> Cloth {
+  var cloth = Cloth(Recipe { ..stripes(), slides: [slide; cell_count] })
   for pick in 0..pick_count { cloth.weave([pulls[pick / hold % pulls.size]; thread_count]) }
   cloth
 }
@@ -53,8 +53,12 @@ fn is_on_the_way(color: Color, from: Color, to: Color) -> Bool {
   false
 }
 
-test "however a thread is pulled, its colors all show, in order" (first: Shift, rest: List<Shift>) {
-  cloth = woven([first] + rest, each(1, 7, 54))
+test "however a thread is pulled, its colors all show, in order" (
+  first: Shift,
+  rest: List<Shift>,
+  slide: Slide,
+) {
+  cloth = woven([first] + rest, each(1, 7, 54), slide)
   var dyed: List<Color> = [undyed]
   dyed.extend(Warp(stripes()).threads[0].colors)
   dyed.extend([undyed, undyed])
@@ -79,3 +83,27 @@ test "the part that isn't woven yet hangs from where the last pick left each thr
 
 expect woven([14], 1).character() == "blurred" and woven([-24], 1).character() == "misty"
 expect woven([3, -3], 9).character() == "feathered" and woven([60, -60], 54).character() == "wild"
+
+test "a slide isn't straying, but creeping back from one is" {
+  expect woven([-64], 1, slide: 4).character() == "feathered"
+  expect woven([32 + 14], 1, slide: -2).character() == "blurred"
+  expect woven([0], 1, slide: each(-4, 4)).character() == "wild"
+}
+
+test "a thread creeps from its slid place" {
+  expect woven([0], 1, slide: 1).picks[..5].map(shifts => shifts[7]) == [-12, -8, -4, 0, 0]
+}
+
+test "whatever the folds, a slide moves its bundle's four threads, end to end, and no others" {
+  recipe = Recipe { ..stripes(), across: each(Fold.all), along: each(Fold.all) }
+  (bundle, slide) = each((0, 4), (5, -1), (11, -4))
+  var slid = copy recipe
+  slid.slides[bundle] = slide
+  (before, after) = (Cloth(recipe).rows(), Cloth(slid).rows())
+  for column in 0..48 {
+    moved = if recipe.across.locate(column).0 == bundle { slide } else { 0 }
+    pattern = before[6..102].map(row => row[column])
+    expect after.map(row => row[column])
+      == List.filled(6 + moved, undyed) + pattern + List.filled(6 - moved, undyed)
+  }
+}

@@ -1,7 +1,7 @@
 // The loom, which weaves the warps that it's sent, one after another, and never stops.
 import random { Rng }
 import ./cloth { Cloth }
-import ./recipe { Recipe }
+import ./recipe { Recipe, Slide }
 import ./tension { Tension, Weight, threads_per_weight, weight_count }
 import ./warp { thread_count }
 
@@ -42,7 +42,9 @@ pub fn Loom.adjust(edit self, weight: Weight, is_heavier: Bool) {
   // A weight pulls only its own threads, and the other weights keep their stones.
   claim every column in 0..thread_count {
     if column / threads_per_weight != weight {
-      @tension.pull(column) == (old @tension).pull(column)
+      every slide: Slide {
+        @tension.pull(column, slide) == (old @tension).pull(column, slide)
+      }
     }
   }
 
@@ -82,7 +84,10 @@ pub fn Loom.advance(edit self) -> Cloth? {
 
   // In that pick, each thread follows its own tension.
   claim every column in 0..thread_count {
-    (result else @cloth).followed(column, @tension.on_warp_of(old @tension).pull(column))
+    (result else @cloth).followed(
+      column,
+      @tension.on_warp_of(old @tension).pull(column, (old @cloth.recipe).slide_at(column)),
+    )
   }
 
   // A new warp starts unwoven, below the length that it follows.
@@ -93,7 +98,7 @@ pub fn Loom.advance(edit self) -> Cloth? {
   }
 
   @tension.drift(edit @rng)
-  @cloth.weave(@tension.pulls())
+  @cloth.weave(@tension.pulls(@cloth.recipe))
   if not @cloth.is_finished() { return none }
 
   next = if @waiting.is_empty() { @cloth.recipe } else { @waiting.remove(0) }

@@ -1,6 +1,6 @@
 import ./cloth { pick_count }
-import ./dye { Dye }
-import ./recipe { Bath, no_bindings }
+import ./dye { Dye, undyed }
+import ./recipe { Bath, Slides, no_bindings }
 import ./tension { weight_count }
 
 fn plain(dye: Dye) -> Recipe {
@@ -73,5 +73,40 @@ test "a stone moves its own six threads and no others, in this length and the ne
         one.picks.map(shifts => shifts[column]) != other.picks.map(shifts => shifts[column])
       expect has_moved == (6 * weight <= column < 6 * weight + 6)
     }
+  }
+}
+
+const every_slide: Slides = [-4, 4, -3, 3, -2, 2, -1, 1, 0, 0, 4, -4]
+
+// Weaves a length of indigo with every weight at one of its limits.
+fn strained(slides: Slides, is_heavier: Bool, seed: u64) -> Cloth {
+  var loom = Loom(Recipe { ..plain(:indigo), slides }, seed)
+  for weight in 0..weight_count {
+    for _ in 0..4 { loom.adjust(weight, is_heavier) }
+  }
+
+  next_length(edit loom)
+}
+
+test "a slid thread creeps just as it would unslid, until either reaches the margin" {
+  (is_heavier, seed) = (each(false, true), u64(each(1..=5)))
+  (slid, unslid) = (strained(every_slide, is_heavier, seed), strained([0; 12], is_heavier, seed))
+  for column in 0..48 {
+    for pick in 0..108 {
+      (one, other) = (Int(slid.picks[pick][column]), Int(unslid.picks[pick][column]))
+      if one.abs() == 96 or other.abs() == 96 { break }
+      expect one == other - 16 * every_slide[column / 4]
+    }
+  }
+}
+
+test "the furthest slide and the worst tension together push no dye off an end" {
+  length = strained(every_slide, each(false, true), u64(each(1..=5)))
+  expect length.picks[107].any(shift => Int(shift).abs() == 96)
+
+  // The pattern's 96 picks start 6 down, and a shift of 16 lifts them by one.
+  for column in 0..48 {
+    expect 6 * 16 - Int(length.picks[0][column]) >= 0
+    expect 102 * 16 - Int(length.picks[107][column]) <= 108 * 16
   }
 }

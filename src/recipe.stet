@@ -1,6 +1,7 @@
-// A recipe says how a warp is folded, and how it's bound for each of its dye baths.
+// A recipe says how a warp is folded, how it's bound for each of its dye baths, and how far each
+// bundle is then slid.
 import ./dye { Color, Dye, undyed }
-import ./fold { Cell, Fold, cell_count }
+import ./fold { Cell, Fold, Place, cell_count }
 
 // Whether each cell of the frame is bound, by stretch and then by bundle.
 pub type Bindings = [[Bool; cell_count]; cell_count]
@@ -22,6 +23,9 @@ pub const no_slides: Slides = [0; cell_count]
 // Files that were saved before there were slides rely on the default.
 pub data Recipe { across: Fold, along: Fold, baths: List<Bath>, slides: Slides = no_slides }
   where not baths.is_empty(), "a recipe needs a bath"
+
+// Returns the slide of the thread in this column, which is its bundle's.
+pub fn Recipe.slide_at(self, column: Place) -> Slide { @slides[@across.locate(column).0] }
 
 // The color of plain cotton that has been dipped in each of these dyes in turn.
 pub spec fn after_dips(dyes: [Dye]) -> Color {

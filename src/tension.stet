@@ -1,7 +1,8 @@
 // The weights that hang from the warp, and how far they pull each thread out of line.
 import random { Rng }
-import ./cloth { Shift, Shifts, max_shift }
+import ./cloth { Shift, Shifts, max_shift, slid_place }
 import ./fold { Place }
+import ./recipe { Recipe, Slide }
 import ./warp { thread_count }
 
 pub const weight_count = 8
@@ -80,7 +81,9 @@ pub fn Tension.excess(self, weight: Weight) -> Int {
 pub fn Tension.adjust(edit self, weight: Weight, is_heavier: Bool) {
   // A weight pulls only its own threads.
   claim every column in 0..thread_count {
-    if column / threads_per_weight != weight { @pull(column) == (old self).pull(column) }
+    if column / threads_per_weight != weight {
+      every slide: Slide { @pull(column, slide) == (old self).pull(column, slide) }
+    }
   }
 
   claim @needs == old @needs
@@ -112,28 +115,35 @@ pub fn Tension.drift(edit self, edit rng: Rng) {
 }
 
 // Returns the shift that a thread is creeping toward. A heavy weight drags its pattern down.
-pub fn Tension.pull(self, column: Place) -> Shift {
-  // Even tension holds a thread within three quarters of a pick of its place.
-  claim if @excess(column / threads_per_weight) == 0 { -12 <= result <= 12 }
+// A slide uses up some of the margin on its side, so the thread has less room to creep that way.
+pub fn Tension.pull(self, column: Place, slide: Slide) -> Shift {
+  // Even tension holds a thread within three quarters of a pick of its slid place.
+  claim if @excess(column / threads_per_weight) == 0 { -12 <= result - slid_place(slide) <= 12 }
 
   fiber = @fibers[column]
-  steps = fiber.offset - @excess(column / threads_per_weight) * fiber.give
+  steps = slid_place(slide) + fiber.offset - @excess(column / threads_per_weight) * fiber.give
   Shift(steps.clamp(-max_shift, max_shift))
 }
 
 // Every stone counts: more weight drags each of its threads further, until the margin runs out.
-pub proof fn more_weight_drags_further(light: Tension, heavy: Tension, column: Place) {
+pub proof fn more_weight_drags_further(
+  light: Tension,
+  heavy: Tension,
+  column: Place,
+  slide: Slide,
+) {
   require light.fibers == heavy.fibers
   require light.excess(column / threads_per_weight) < heavy.excess(column / threads_per_weight)
 
-  claim heavy.pull(column) < light.pull(column)
-    or (heavy.pull(column) == light.pull(column) and Int(heavy.pull(column)).abs() == max_shift)
+  spec before = light.pull(column, slide)
+  spec after = heavy.pull(column, slide)
+  claim after < before or (after == before and Int(after).abs() == max_shift)
 }
 
-pub fn Tension.pulls(self) -> Shifts {
-  claim every column, pull in result { pull == @pull(column) }
+pub fn Tension.pulls(self, recipe: Recipe) -> Shifts {
+  claim every column, pull in result { pull == @pull(column, recipe.slide_at(column)) }
 
   var pulls: Shifts = [0; thread_count]
-  for column in 0..thread_count { pulls[column] = @pull(column) }
+  for column in 0..thread_count { pulls[column] = @pull(column, recipe.slide_at(column)) }
   pulls
 }

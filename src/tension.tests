@@ -1,11 +1,12 @@
 import random
+import ./patterns { Pattern }
 
 test "a heavy weight drags its six threads down, some more than others" {
   var rng = random.new(1), tension = Tension(edit rng)
-  even = tension.pulls()
+  even = tension.pulls(Pattern.blank.recipe())
   for _ in 0..3 { tension.adjust(1, is_heavier: true) }
 
-  moves = List.filled_by(thread_count, column => Int(tension.pull(column)) - Int(even[column]))
+  moves = List.filled_by(thread_count, column => Int(tension.pull(column, 0)) - Int(even[column]))
   expect moves[6..12].all(move => move < 0) and Set.of(moves[6..12]).size > 1
   expect moves.count(move => move != 0) == 6
 }
