@@ -2,7 +2,7 @@
 // or its cells are painted in their finished colors.
 import ./dye { Dye }
 import ./fold { Cell, cell_count }
-import ./recipe { Bath, Recipe, dips_at, dyes_reaching, no_bindings }
+import ./recipe { Bath, Recipe, Slide, dips_at, dyes_reaching, no_bindings }
 import ./stroke { is_painted, is_tidy, one_cell, painted, patch }
 
 // A recipe, and which of its baths the frame shows the bindings for.
@@ -41,6 +41,8 @@ pub type Edit =
   | move_bath(i8)
   | fold_across
   | fold_along
+  // Slides the cursor's bundle this many picks further down, unless that's beyond the limit.
+  | slide(i8)
   | start_from(Recipe)
 
 pub fn Bench.new(take recipe: Recipe) -> Bench { Bench { draft: Draft { recipe, bath: 0 } } }
@@ -158,6 +160,9 @@ pub fn Bench.apply(edit self, change: Edit) {
     }
     :fold_across => recipe.across = recipe.across.next()
     :fold_along => recipe.along = recipe.along.next()
+    :slide(picks) => if Slide.of(recipe.slides[@bundle] + picks) is some(slide) {
+      recipe.slides[@bundle] = slide
+    }
     :start_from(other) => (recipe, at) = (other, 0)
   }
 

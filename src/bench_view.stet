@@ -29,6 +29,8 @@ const edit_keys: List<(Char, Edit)> = [
   ('>', :move_bath(1)),
   ('f', :fold_across),
   ('g', :fold_along),
+  ('z', :slide(1)),
+  ('Z', :slide(-1)),
 ]
 
 const tying_hints: List<(Str, Str)> = [
@@ -63,6 +65,7 @@ pub fn show(edit app: App, ink: Ink) {
     ui.column(width: :fixed(loom_width), () => {
       if app.mode is :painting { show_dips("Brush", app.bench.brush, ink) }
       show_preview(app.bench, ink)
+      if app.is_palette_open() { ui.label("") } else { show_slide(app.bench) }
     })
 
     if columns >= wide_width { show_loom(app.loom, none, ink) }
@@ -200,6 +203,13 @@ fn show_baths(bench: Bench) {
       ])
     }
   })
+}
+
+fn show_slide(bench: Bench) {
+  slide = bench.draft.recipe.slides[bench.bundle]
+  way = if slide > 0 { "down" } else { "up" }
+  state = if slide == 0 { "isn't slid" } else { "is slid {slide.abs()} {way}" }
+  show_hints([(" z Z", "bundle {bench.bundle + 1} {state}")])
 }
 
 // Marks on the edges point at every place that the cursor's cell unfolds to.

@@ -128,7 +128,7 @@ fn expect_true_preview(recipe: Recipe, cursor: (Cell, Cell), height: Int) {
   var player = at_bench(recipe, cursor, exact, (80, height))
 
   // This is the preview, with its marks along the top and down the left.
-  lines = player.glyphs()[1..height - 2].map(line => copy line[29..78])
+  lines = player.glyphs()[1..height - 3].map(line => copy line[29..78])
   count = min(lines.size - 1, 48)
   shown = picks_in(lines.map(line => copy line[1..]))
   marked = lines[1..][..count].map(line => line[0].char == '▸')

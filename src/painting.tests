@@ -2,7 +2,7 @@
 import system { FakeDisk }
 import ./dye { Color, Dye, rgb, undyed }
 import ./patterns { Pattern }
-import ./player { Player, back_tab, exact, from_screen, right }
+import ./player { Player, back_tab, exact, from_screen, right, shift_right }
 import ./recipe { Recipe, dips_at }
 import ./storage
 import ./warp { Warp }
@@ -10,7 +10,6 @@ import ./warp { Warp }
 with Fs, Disk, FileInfo, FileControl = FakeDisk.new()
 
 const shift_left = "\x1b[1;2D"
-const shift_right = "\x1b[1;2C"
 const green = rgb(99, 149, 100)
 const indigo = rgb(32, 58, 120)
 
@@ -21,21 +20,6 @@ fn lozenges(keys: Str) -> Player {
 }
 
 fn blank(keys: Str) -> Player { lozenges("pppp{keys}") }
-
-// Looks through the palette for the swatch of this name, and takes it.
-fn Player.choose(edit self, name: Str) {
-  _ = @press("b")
-  for key in ("l".repeat(10) + "j").repeat(10).chars {
-    if @press("{key}")
-        .lines()
-        .any(line => line.contains("Swatch") and line.contains("] {name}  ")) {
-      _ = @press("\r")
-      return
-    }
-  }
-
-  panic("there's no such swatch")
-}
 
 fn tally(recipe: Recipe) -> Text {
   recipe.baths.map(bath => "{bath.dye.name} {bath.bound_count()}").join(", ")

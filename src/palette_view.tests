@@ -88,6 +88,7 @@ test "while the palette is open, no hint or notice offers one of the bench's key
     screen = player.press(keys)
     expect screen.contains("u to go back") == is_offered
     expect screen.contains("Enter weave") == is_offered
+    expect screen.contains("z Z") == is_offered
   }
 
   // The notice's time runs out meanwhile.

@@ -16,6 +16,7 @@ pub const back_tab = "\x1b[Z"
 pub const left = "\x1b[D"
 pub const right = "\x1b[C"
 pub const down = "\x1b[B"
+pub const shift_right = "\x1b[1;2C"
 pub const escape = "\x1b"
 
 pub data Player { app: App, session: ui.Session, ink: Ink }
@@ -46,6 +47,21 @@ pub fn Player.screen(edit self) -> Text { @frame().text() }
 pub fn Player.press(edit self, keys: Str) -> Text {
   @session.send_keys(keys)
   @screen()
+}
+
+// Looks through the palette for the swatch of this name, and takes it.
+pub fn Player.choose(edit self, name: Str) {
+  _ = @press("b")
+  for key in ("l".repeat(10) + "j").repeat(10).chars {
+    if @press("{key}")
+        .lines()
+        .any(line => line.contains("Swatch") and line.contains("] {name}  ")) {
+      _ = @press("\r")
+      return
+    }
+  }
+
+  panic("there's no such swatch")
 }
 
 pub fn Player.wait_for_picks(edit self, count: Size) {
