@@ -12,7 +12,7 @@ import ./palette_view { show_dips }
 import ./picture {
   Ink, lightness, muted, on_screen, put_cloth, shade, side_width, solid, swatch, wood,
 }
-import ./recipe { color_after }
+import ./recipe { Slide, color_after }
 import ./warp { segment_count, thread_count }
 
 // With this many columns, there's room for the loom beside the preview.
@@ -212,7 +212,12 @@ fn show_slide(bench: Bench) {
   show_hints([(" z Z", "bundle {bench.bundle + 1} {state}")])
 }
 
-// Marks on the edges point at every place that the cursor's cell unfolds to.
+// Returns how many rows of the preview a slide moves a segment's first pick down, and its last.
+fn rows_moved(slide: Slide) -> (Int, Int) {
+  (slide.floor_div(picks_per_segment), (slide + picks_per_segment - 1).floor_div(picks_per_segment))
+}
+
+// Marks on the edges point at every place that the cursor's cell unfolds and slides to.
 fn show_preview(bench: Bench, ink: Ink) {
   recipe = bench.draft.recipe
   ui.canvas(width: :fixed(loom_width), (edit frame) => {
@@ -221,9 +226,20 @@ fn show_preview(bench: Bench, ink: Ink) {
       List.filled_by(segment_count, segment => recipe.along.locate(segment).0 == bench.stretch)
     focus = segments.find(true) else panic("every stretch unfolds to some segment")
 
-    // A row of text is one segment long. The view slides to keep the cursor's first one in sight.
-    count = min(frame.rows - 1, segment_count)
-    first = (focus - count / 2).clamp(0, segment_count - count)
+    (upper, lower) = rows_moved(recipe.slides[bench.bundle])
+
+    // A row of text is one segment long. A margin is left out, except where a bundle is slid into
+    // it.
+    var top = 0, bottom = segment_count
+    for slide in recipe.slides {
+      top = min(top, rows_moved(slide).0)
+      bottom = max(bottom, segment_count + rows_moved(slide).1)
+    }
+
+    // The view scrolls to keep the first mark in sight. It enters the top margin only if it has to,
+    // so that Z is seen to move the bundle and not the rest.
+    count = min(frame.rows - 1, bottom - top)
+    first = min(max(focus - count / 2, 0), min(focus + upper, bottom - count))
     rows = Cloth(recipe)
       .rows()[margin + first * picks_per_segment..]
       .first_items(count * picks_per_segment)
@@ -235,7 +251,9 @@ fn show_preview(bench: Bench, ink: Ink) {
     }
 
     for row in 0..count {
-      if segments[first + row] { frame.put(0, 1 + row, "▸", mark) }
+      if segments.get(first + row - upper) == true or segments.get(first + row - lower) == true {
+        frame.put(0, 1 + row, "▸", mark)
+      }
     }
   })
 }

@@ -129,14 +129,21 @@ fn expect_true_preview(recipe: Recipe, cursor: (Cell, Cell), height: Int) {
 
   // This is the preview, with its marks along the top and down the left.
   lines = player.glyphs()[1..height - 3].map(line => copy line[29..78])
-  count = min(lines.size - 1, 48)
+
+  // It can show the 48 rows between the margins, and any other that a bundle is slid into.
+  rows = List.filled_by(54, row => row - 3).filter(row => {
+    0 <= row < 48 or recipe.slides.any(slide => 2 * row + 1 >= slide and 2 * row < 96 + slide)
+  })
+
+  count = min(lines.size - 1, rows.size)
   shown = picks_in(lines.map(line => copy line[1..]))
   marked = lines[1..][..count].map(line => line[0].char == '▸')
 
-  // It may have slid, but it's one unbroken piece of the warp, with the cursor's stretch in it.
+  // It may have scrolled, but it's one unbroken piece of the warp, with the cursor's stretch in it.
   expect marked.has(true)
-  expect List.filled_by(48 - count + 1, first => first).any(first => {
-    marked == List.filled_by(count, row => recipe.along.locate(first + row).0 == cursor.1)
+  expect rows[..rows.size - count + 1].any(first => {
+    stretches = List.filled_by(2 * count, pick => stretch_at(recipe, cursor.0, 2 * first + pick))
+    marked == stretches.chunks(2).map(pair => pair.has(cursor.1))
       and shown == unfolded(recipe, first, count)
   })
 
@@ -150,6 +157,24 @@ test "the preview is the whole warp, right way up, whatever the folds" {
 
 test "a short preview follows the cursor along the warp" {
   expect_true_preview(speckled(:mirror, each(Fold.all)), (5, each(0, 3, 7, 11)), 22)
+}
+
+test "the preview shows the ends of bundles that are slid into the margins" {
+  recipe = Recipe {
+    ..speckled(:mirror, each(Fold.flat, :mirror_twice)),
+    slides: [-4, 4, -1, 3, 0, 0, 0, 0, 0, 0, 0, 0],
+  }
+
+  expect_true_preview(recipe, (each(0..5), each(0, 11)), each(22, 60))
+}
+
+test "a short preview holds still while a cell that's in sight slides" {
+  var player = at_bench(speckled(), (0, 5), exact, (80, 22))
+  neighbor = picks_in(player.glyphs()).map(row => row[1])
+  for key in "ZZZZzzzzzzzz".chars {
+    _ = player.press("{key}")
+    expect picks_in(player.glyphs()).map(row => row[1]) == neighbor
+  }
 }
 
 type Height = Int where 22 <= it <= 60
