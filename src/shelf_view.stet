@@ -66,6 +66,9 @@ fn show_recipe(recipe: Recipe) {
   ui.label("Recipe", style: strong)
   ui.label("across: {recipe.across.title}")
   ui.label("along:  {recipe.along.title}")
+  slid = recipe.slides.count(slide => slide != 0)
+  if slid > 0 { ui.label("{slid.with_noun("bundle", "bundles")} slid") }
+
   for bath in recipe.baths.first_items(listed_baths) {
     ui.styled_text(
       [swatch(bath.dye), Run { text: " {bath.dye.name.pad_end(10)}{bath.bound_count()} tied" }],

@@ -104,6 +104,22 @@ test "the baths that are listed and the number that are left add up, even on a f
   expect side.filter(line => line.contains("more")).join("") == rest
 }
 
+test "the slid bundles are counted, if there are any, and crowd nothing off a full shelf" {
+  (count, wording) = each((0, ""), (1, "1 bundle slid"), (2, "2 bundles slid"))
+  var recipe = Recipe { ..speckled(), baths: List.filled(8, speckled().baths[0]) }
+  for bundle in 0..count {
+    recipe.slides[bundle] = if bundle == 0 { -3 } else { 3 }
+  }
+
+  var player = at_loom(22)
+  player.app.loom = Loom(recipe, 1)
+  for _ in 0..20 * pick_count { player.app.weave() }
+
+  side = player.press(back_tab).lines().map(line => line.cut_text("▀").0.words().list().join(" "))
+  expect side.filter(text => text.contains("slid")).join("") == wording
+  expect side.has("and 1 more bath") and side.any(text => text.starts_with("unsaved 20"))
+}
+
 test "an empty shelf has no recipe to take" {
   var player = Player()
   expect player.press("{back_tab}jkl\rs").contains("Nothing has come off the loom yet.")

@@ -3,7 +3,8 @@ import system { FakeDisk }
 import ./dye { Color, undyed }
 import ./patterns { Pattern }
 import ./picture { Ink }
-import ./player { Player, down, exact, picks_in, right, shift_right }
+import ./player { Player, back_tab, down, exact, picks_in, right, shift_right }
+import ./storage
 
 with Fs, Disk, FileInfo, FileControl = FakeDisk.new()
 
@@ -106,4 +107,64 @@ test "z and Z do nothing away from the bench" {
   var player = Player()
   _ = player.press(each("", "\t\t") + each("z", "Z"))
   expect player.app.bench.draft.recipe == Pattern.lozenges.recipe()
+}
+
+// Weaves a pick with every weight even, by looking ahead at how the tension will drift.
+fn Player.weave_evenly(edit self) {
+  var ahead = copy @app.loom
+  _ = ahead.advance()
+  for weight, need in ahead.tension.needs {
+    while @app.loom.tension.loads[weight] != need {
+      @app.loom.adjust(weight, is_heavier: @app.loom.tension.loads[weight] < need)
+    }
+  }
+
+  @app.weave()
+}
+
+test "slides are sent, held by even tension, shelved, saved and brought back" {
+  var player = bar()
+  _ = player.press("zzl".repeat(12) + "\rZ")
+  player.finish_length()
+  for _ in 0..108 { player.weave_evenly() }
+
+  // A pick is 16 steps.
+  picks = player.app.shelf.lengths[1].cloth.picks
+  expect picks.all(shifts => shifts.all(shift => (Int(shift) + 2 * 16).abs() <= 12))
+
+  screen = player.press("\ts")
+  expect screen.contains("length-001      feathered") and screen.contains("12 bundles slid")
+
+  var later = Player(exact, (80, 60), storage.load("cloth"))
+  expect later.press(back_tab).contains("12 bundles slid")
+  shown = picks_in(later.glyphs())
+  expect shown.size == 108 and shown == picks_in(player.glyphs())
+  expect later.press("\r").contains("slid 2 down")
+    and later.app.bench.draft.recipe.slides == [2; 12]
+}
+
+// Saves an unslid length, puts `edited` in place of its slides, and starts the program again.
+fn restarted_with(edit player: Player, edited: Str) -> Player {
+  player.finish_length()
+  _ = player.press("{back_tab}s")
+  saved = Fs.files["cloth/length-001.json"].utf8_lossy()
+  (head, some(tail)) =
+    saved.cut_text(`,"slides":[0,0,0,0,0,0,0,0,0,0,0,0]`) else panic("it has no slides")
+  Fs.write_file("cloth/length-001.json", head + edited + tail)
+  Player(exact, (80, 60), storage.load("cloth"))
+}
+
+test "a length from before there were slides looks the same, and comes to the bench with none" {
+  var player = Player(exact, (80, 60)), later = restarted_with(edit player, "")
+  expect not later.press("\tzz\t").contains("slid")
+  shown = picks_in(later.glyphs())
+  expect shown.size == 108 and shown == picks_in(player.glyphs())
+  _ = later.press("\r")
+  expect later.app.bench.draft.recipe == Pattern.lozenges.recipe()
+}
+
+test "a length with a slide of 5 picks is reported, and left off the shelf" {
+  var player = Player(), later = restarted_with(edit player, `,"slides":[2,2,2,5,2,2,2,2,2,2,2,2]`)
+  expect later.screen().contains("Left 1 file off the shelf. length-001.json")
+  expect later.app.shelf.lengths.is_empty()
 }
