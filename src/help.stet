@@ -40,7 +40,11 @@ pub fn show() -> Bool {
       ("g", "fold along"),
       ("p", "pattern book, which ends in a blank"),
     ])
-    show_hints([("u", "undo"), ("Enter", "dye the warp and send it to the loom")])
+    show_hints([
+      ("z Z", "slide a bundle down, up"),
+      ("u", "undo"),
+      ("Enter", "dye and send to the loom"),
+    ])
     show_hints([("v", "paint in finished colors, or go back to tying. While you're painting:")])
     show_hints([
       ("b", "palette"),

@@ -173,7 +173,7 @@ test "on the smallest terminal, the help shows every key" {
   screen = player.press("?")
   words = screen.words().list()
   expect not screen.contains("…") and screen.contains("Tied thread keeps its color")
-  for key in "←→ 1-8 Space Shift-arrow i c [ ] d D a x < > f g p u Enter v b e o".words() {
+  for key in "←→ 1-8 Space Shift-arrow i c [ ] d D a x < > f g p z Z u Enter v b e o".words() {
     expect words.has(key)
   }
 
