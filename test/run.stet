@@ -49,7 +49,7 @@ fn play(steps: [(Str, Str)]) {
   if not exec.wait_for_end(child) is :exited(0) { panic("it didn't end cleanly") }
 }
 
-// Returns a saved length with this many baths of weld in place of its own.
+// Returns a saved length with this many baths of weld in place of its own, and no slides.
 fn with_baths(saved: Str, count: Size) -> Text {
   (head, _) = saved.cut_text(`"baths":`)
   (_, some(picks)) = saved.cut_text(`"picks":`) else panic("a saved length has picks")
@@ -58,8 +58,8 @@ fn with_baths(saved: Str, count: Size) -> Text {
 }
 
 fn main() {
-  // Send a pattern from the book with a fold of our own, and save the length that it makes.
-  play([("\tpf\r", "number 1 in line"), ("++\t", "unsaved 2"), ("---js", "Saved as length-001")])
+  // Send a pattern from the book with our own fold and slide, and save the length that it makes.
+  play([("\tpfZZZ\r", "number 1 in line"), ("++\t", "unsaved 2"), ("---js", "Saved as length-001")])
 
   // It comes back with its recipe, even on a crowded shelf.
   saved = io.read("cloth/length-001.json")
@@ -69,7 +69,9 @@ fn main() {
 
   play([
     ("\t\t", "length-1000"),
+    ("", "1 bundle slid"),
     ("\r", "bath 1 of 3"),
+    ("", "bundle 1 is slid 3 up"),
     ("]", "Tied for cochineal"),
     ("", "f across: mirror × 2"),
   ])
@@ -84,5 +86,6 @@ fn main() {
     ("\rve", "weld +2996 more"),
     ("xo", "bath 1 of 3000"),
     ("u", "bath 1 of 2999"),
+    ("zzzzzz", "bundle 1 is slid 4 down"),
   ])
 }
