@@ -28,9 +28,10 @@ Each line ends with where its proof stops. None of them reaches the screen or th
 
 - **Dye.** A stretch of thread takes color from just the baths in which it was unbound, in their order. One that's bound throughout stays undyed. Tying or untying a cell changes no other binding, in that bath or another. What one dip does to a color is only tested.
 - **Painting.** A painted cell gets exactly the brush's dips, in order, and every other cell keeps its own. A swatch's color comes from its dips by the same rule as a thread's. A fill reaches just the cells that are joined to the cursor's, side to side, through the same dips. A stroke with nothing to do changes nothing, and any other leaves no bath that's tied everywhere, unless it's the only one. No edit or undo changes the brush. That a stroke always finishes, that it adds the fewest baths, where they go and which is then chosen are only tested, against a slow model.
+- **Sliding.** Sliding changes just the cursor's bundle's slide, and only within 4 picks either way. It changes no bath or fold, and so no cell's dips. A recipe from the book or the shelf brings its own slides, and no other edit changes one. Before it's woven, each thread is moved by just its own bundle's slide, with the same colors, whatever the folds. On the loom, a thread whose weight has been even throughout lies within three quarters of a pick of its slid place, from the first pick on. That the book has no slides, and that a slide doesn't count as straying, are only tested.
 - **Undo.** Each edit that changes the recipe, a whole stroke included, is one step, and undoing it gives back exactly the recipe and the chosen bath from before. An edit that changes nothing leaves no step. That `u` reaches it is only tested.
 - **Threads.** Every prepared thread appears exactly once across the cloth, whatever the folds. Which repeats and mirror images each fold makes is only tested.
-- **Order of colors.** Each pick lies further along a thread than the one before, no stretch is jumped over or falls off an end, and a pick shows only the colors of the thread that lies in it. Each of a thread's colors shows in some pick, to within a seventh of the range of red, green and blue. The exact mix at a soft edge is only tested.
+- **Order of colors.** However a thread is slid and pulled, each pick lies further along it than the one before, no stretch is jumped over or falls off an end, and a pick shows only the colors of the thread that lies in it. Each of a thread's colors shows in some pick, to within a seventh of the range of red, green and blue. The exact mix at a soft edge is only tested.
 - **Weaving.** At each pick, every thread creeps toward where its own tension pulls it, and the picks already woven stay as they were. How tension drifts is only tested.
 - **Weights.** Changing a weight changes the pull on no threads but its own, and more stones pull those further, as far as the margin. A weight that's uneven can always be moved a stone nearer to even. The loom never moves a stone by itself, even between lengths. That the keys reach the chosen weight is only tested.
 - **From bench to shelf.** The loom weaves the warps in the order that they were sent, each with the recipe that it was sent with. Every finished length goes to the shelf, which never changes or drops one. That no key disturbs the loom or the shelf some other way is only tested.
@@ -39,10 +40,10 @@ Each line ends with where its proof stops. None of them reaches the screen or th
 
 ## What's only tested
 As well as what's named above:
-- **The screen.** Tests read the colors back, cell by cell, from the loom at every pick, the tying frame at every bath, the painting frame, all 91 swatches, the preview under every pair of folds, and the shelf as it unrolls and after a restart. They also try each room in shades, with a grain, and at widths from 78 to 135.
+- **The screen.** Tests read the colors back, cell by cell, from the loom at every pick, the tying frame at every bath, the painting frame, all 91 swatches, the preview under every pair of folds and with slides, and the shelf as it unrolls and after a restart. They also try each room in shades, with a grain, and at widths from 78 to 135.
 - **The bench's other edits,** and that no key gets past the palette.
 - **Notices:** that a key does what a notice offers it for, for as long as the notice is up.
-- **The disk:** several saves at once, a failing disk, files that are removed, renamed or damaged while the program runs, a power cut at each step of a save, and that a file in today's format keeps its colors.
+- **The disk:** several saves at once, a failing disk, files that are removed, renamed or damaged while the program runs, a power cut at each step of a save, and that a file from before there were slides keeps its colors.
 
 ## What's checked as it runs
-A saved file is checked as it's read. One that's malformed or unfinished, or in which a thread jumps, is reported and left alone. There's no checksum, so a change that leaves it a possible length isn't noticed.
+A saved file is checked as it's read. One that's malformed or unfinished, or in which a thread jumps or a slide is beyond 4 picks, is reported and left alone. There's no checksum, so a change that leaves it a possible length isn't noticed.

@@ -112,6 +112,24 @@ pub fn Bench.apply(edit self, change: Edit) {
     }
   }
 
+  // A slide moves only the cursor's bundle, and only if that leaves it within 4 picks.
+  claim if change is :slide(picks) {
+    every bundle, was in before.recipe.slides {
+      @draft.recipe.slides[bundle]
+        == if bundle == old @bundle and -4 <= was + picks <= 4 { was + picks } else { was }
+    }
+  }
+
+  // It changes no bath or fold, and so no cell's dips.
+  claim if change is :slide(_) {
+    @draft.recipe == Recipe { ..before.recipe, slides: @draft.recipe.slides }
+      and @draft.bath == before.bath
+  }
+
+  // Another recipe brings its own slides, and every other edit leaves them alone.
+  claim if change is :start_from(other) { @draft.recipe == other }
+  claim if change is not :slide(_) | :start_from(_) { @draft.recipe.slides == before.recipe.slides }
+
   // Any change to the recipe is one step to undo, and an edit that changes nothing is none.
   claim if @draft.recipe == before.recipe {
     @past() == (old self).past()

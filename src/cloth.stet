@@ -5,7 +5,7 @@
 import json { Json }
 import ./dye { Color, undyed }
 import ./fold { Place }
-import ./recipe { Recipe, Slide }
+import ./recipe { Recipe, Slide, Slides }
 import ./warp { Thread, Warp, segment_count, thread_count }
 
 pub const steps_per_pick = 16
@@ -65,6 +65,12 @@ pub spec fn Cloth.followed(self, column: Place, pull: Int) -> Bool {
 
   to = Int(newest[column])
   min(from, pull) <= to <= max(from, pull) and (to == pull or (to - from).abs() == max_creep)
+}
+
+// Whether a thread has lain within three quarters of a pick of its slid place at every pick so far.
+pub spec fn Cloth.has_kept_its_place(self, column: Place) -> Bool {
+  slide = @recipe.slides[@recipe.across.locate(column).0]
+  every shifts in @picks { -12 <= Int(shifts[column]) + slide * steps_per_pick <= 12 }
 }
 
 // Weaves one pick, in which each thread creeps toward the shift that its tension pulls it to.
@@ -182,6 +188,21 @@ pub fn Cloth.rows(self) -> List<Row> {
       column => pick_color(dyed.threads[column], @position(pick, column)),
     )
   })
+}
+
+// Before it's woven, new slides move each thread down by just the change in its own bundle's, with
+// the same colors.
+pub proof fn threads_slide_with_their_bundle(
+  recipe: Recipe,
+  slides: Slides,
+  column: Place,
+  from: Pick,
+  to: Pick,
+) {
+  spec bundle = recipe.across.locate(column).0
+  claim if to - from == slides[bundle] - recipe.slides[bundle] {
+    Cloth(Recipe { ..recipe, slides }).rows()[to][column] == Cloth(recipe).rows()[from][column]
+  }
 }
 
 // However a thread was pulled, each of its colors can be seen in its column of the cloth.

@@ -90,6 +90,14 @@ pub fn Loom.advance(edit self) -> Cloth? {
     )
   }
 
+  // Even tension keeps a thread near its slid place, from the first pick on.
+  claim every column in 0..thread_count {
+    if @tension.excess(column / threads_per_weight) == 0
+        and (old @cloth).has_kept_its_place(column) {
+      (result else @cloth).has_kept_its_place(column)
+    }
+  }
+
   // A new warp starts unwoven, below the length that it follows.
   claim if result is none {
     @previous == old @previous

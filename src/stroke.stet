@@ -138,6 +138,7 @@ pub fn painted(recipe: Recipe, chosen: Size, area: Area, brush: [Dye]) -> (Recip
   require chosen < recipe.baths.size
   claim is_painted(recipe.baths, result.0.baths, area, brush)
   claim result.0.across == recipe.across and result.0.along == recipe.along
+  claim result.0.slides == recipe.slides
   claim result.1 < result.0.baths.size
 
   // A stroke that has nothing to do changes nothing, and any other leaves no bath that's of no use.
