@@ -24,19 +24,19 @@ Or paint it. On the blank frame, press `v` and `b`, and choose weld then woad, w
 For arrowheads, tie one straight row across the blank frame, and slide each bundle a little further than its neighbor.
 
 ## What's proved
-Each line ends with where its proof stops. None of them reaches the screen or the keys.
+No proof reaches the screen or the keys. So what's drawn, and that each key does the right thing to the right cell, weight or length, are only tested. Where a proof stops short in another way, its line ends by saying so.
 
 - **Dye.** A stretch of thread takes color from just the baths in which it was unbound, in their order. One that's bound throughout stays undyed. Tying or untying a cell changes no other binding, in that bath or another. What one dip does to a color is only tested.
-- **Painting.** A painted cell gets exactly the brush's dips, in order, and every other cell keeps its own. A swatch's color comes from its dips by the same rule as a thread's. A fill reaches just the cells that are joined to the cursor's, side to side, through the same dips. A stroke with nothing to do changes nothing, and any other leaves no bath that's tied everywhere, unless it's the only one. No edit or undo changes the brush. That a stroke always finishes, that it adds the fewest baths, where they go and which is then chosen are only tested, against a slow model.
-- **Sliding.** Sliding changes just the cursor's bundle's slide, and only within 4 picks either way. It changes no bath or fold, and so no cell's dips. A recipe from the book or the shelf brings its own slides, and no other edit changes one. Before it's woven, each thread is moved by just its own bundle's slide, with the same colors, whatever the folds. On the loom, a thread whose weight has been even throughout lies within three quarters of a pick of its slid place, from the first pick on. That the book has no slides, and that a slide doesn't count as straying, are only tested.
-- **Undo.** Each edit that changes the recipe, a whole stroke included, is one step, and undoing it gives back exactly the recipe and the chosen bath from before. An edit that changes nothing leaves no step. That `u` reaches it is only tested.
+- **Painting.** A painted cell gets exactly the brush's dips, in order, and every other cell keeps its own. A swatch's color comes from its dips by the same rule as a thread's. A fill reaches just the cells that are joined to the cursor's, side to side, through the same dips. A stroke with nothing to do changes nothing. After any other, no bath is tied everywhere, unless it's the only bath. No edit or undo changes the brush. That a stroke always finishes, that it adds the fewest baths, where they go and which is then chosen are only tested, against a slow model.
+- **Sliding.** Sliding changes just the cursor's bundle's slide, and only within 4 picks either way. It changes no bath or fold, and so no cell's dips. Replacing the recipe replaces its slides, and no other edit changes one. Before it's woven, each thread is moved by just its own bundle's slide, and keeps its colors, whatever the folds. That the book has no slides, and that a slide doesn't count as straying, are only tested.
+- **Undo.** Each edit that changes the recipe, a whole stroke included, is one step, and undoing it gives back exactly the recipe and the chosen bath from before. An edit that changes nothing leaves no step.
 - **Threads.** Every prepared thread appears exactly once across the cloth, whatever the folds. Which repeats and mirror images each fold makes is only tested.
-- **Order of colors.** However a thread is slid and pulled, each pick lies further along it than the one before, no stretch is jumped over or falls off an end, and a pick shows only the colors of the thread that lies in it. Each of a thread's colors shows in some pick, to within a seventh of the range of red, green and blue. The exact mix at a soft edge is only tested.
-- **Weaving.** At each pick, every thread creeps toward where its own tension pulls it, and the picks already woven stay as they were. How tension drifts is only tested.
-- **Weights.** Changing a weight changes the pull on no threads but its own, and more stones pull those further, as far as the margin. A weight that's uneven can always be moved a stone nearer to even. The loom never moves a stone by itself, even between lengths. That the keys reach the chosen weight is only tested.
-- **From bench to shelf.** The loom weaves the warps in the order that they were sent, each with the recipe that it was sent with. Every finished length goes to the shelf, which never changes or drops one. That no key disturbs the loom or the shelf some other way is only tested.
-- **Saving.** A save writes the JSON of the length that it's given, which reads back exactly, with its recipe. A length is marked as saved only once that has succeeded. Saving one that's marked already either finds it in a file that's read back, or writes it again. The compiler checks that the whole program only reads files and creates new ones. Which length `s` chooses, and naming and finding the files, are only tested.
-- **Quitting.** The program finds something to lose just when a length isn't marked as saved, or a recipe that's in neither the book nor the shelf is on the bench, replaced there, waiting or on the loom. That `q` then asks, and what it says, are only tested.
+- **Order of colors.** However a thread is slid and pulled, its colors keep their order, and none is jumped over or falls off an end. A pick shows only the color of the thread that lies in it, or a mix where two colors meet. Each of a thread's colors shows nearly pure in some pick: to within a seventh of the range of red, green and blue. The exact mix at a soft edge is only tested.
+- **Weaving.** A thread starts from its slid place, and at each pick it creeps toward where its own tension pulls it. The picks already woven stay as they were. From a length's first pick until its weight is first uneven, a thread lies within three quarters of a pick of its slid place. Tension drifts without warning, so even a well-tended thread can stray further. How it drifts is only tested.
+- **Weights.** Changing a weight changes the pull on no threads but its own, and more stones pull those further, as far as the plain margin at the length's end allows. A weight that's uneven can always be moved a stone nearer to even. The loom never moves a stone by itself, even between lengths.
+- **From bench to shelf.** The loom weaves the warps in the order that they were sent, each with the recipe that it was sent with. Every finished length goes to the shelf, which never changes or drops one. That nothing else in the program disturbs the loom or the shelf, and that a length's own recipe is what goes back to the bench, are only tested.
+- **Saving.** A saved length reads back exactly, with its recipe. It's marked as saved only once the save has succeeded. If you save it again, its file is read back, and if that no longer holds it, it's written anew. The program only reads files and creates new ones, so it never replaces or removes one. Naming the files, and finding them at the next start, are only tested.
+- **Quitting.** Just two things count as work that quitting would lose. One is a length that isn't marked as saved. The other is a recipe that's in neither the book nor the shelf, whether it's on the bench, was replaced there by another, is waiting or is on the loom. The mark is trusted, so a file that has gone since it was saved isn't noticed.
 
 ## What's only tested
 As well as what's named above:
