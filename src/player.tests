@@ -71,6 +71,16 @@ pub fn Player.wait_for_picks(edit self, count: Size) {
   }
 }
 
+pub const moment = 100ms
+
+// Lets time pass a moment at a time, so that every timer goes off when it should.
+pub fn Player.wait(edit self, time: Duration) {
+  for _ in 0..time.ms() / moment.ms() {
+    @session.advance(moment)
+    _ = @screen()
+  }
+}
+
 pub fn Player.finish_length(edit self) { @wait_for_picks(pick_count - @app.loom.cloth.picks.size) }
 
 pub data Glyph { char: Char, style: Style }
