@@ -191,6 +191,8 @@ pub fn Bench.apply(edit self, change: Edit) {
   @draft = Draft { recipe, bath: at }
 }
 
+pub fn Bench.undo_count(self) -> Size { @history.size }
+
 // Returns false if there's nothing to undo.
 pub fn Bench.undo(edit self) -> Bool {
   claim result == ((old self).past().size > 0)

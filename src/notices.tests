@@ -1,5 +1,8 @@
 // How long a notice stays and what it offers, played by the keys and read off the screen.
+import random
 import system { FakeDisk }
+import ./app { App }
+import ./cloth { pick_count }
 import ./player { Player }
 
 with Fs, Disk, FileInfo, FileControl = FakeDisk.new()
@@ -44,4 +47,72 @@ test "an edit takes away the offer of u, but not the rest of the notice" {
   var player = Player()
   expect not player.press("\tp ").contains("u to go back")
   player.expect_for_six_seconds("From the pattern book: pomegranates.")
+}
+
+// What raises a notice, rewords it or hides it.
+table Act      | keys: Str {
+  save         | "s"
+  next_room    | "\t"
+  pattern      | "p"
+  tie          | " "
+  undo         | "u"
+  enter        | "\r"
+  faster       | "++"
+  slower       | "--"
+  oldest       | "\x1b[H"
+  last_pick    | ""
+  small_or_not | ""
+}
+
+// Whether this act has a notice for an answer, wherever the player is now.
+fn is_answered(app: App, act: Act) -> Bool {
+  match act {
+    :save => true
+    :pattern => app.room is :bench
+    :undo => app.room is :bench and app.bench.undo_count() == 0
+    :enter => app.room is :bench or (app.room is :shelf and not app.shelf.lengths.is_empty())
+    else => false
+  }
+}
+
+fn Player.has_notice(edit self) -> Bool { not @screen().contains("Tab next room") }
+
+test "whatever is done meanwhile, a notice stays for just 6 seconds from what raised it" {
+  set_time_limit(120s)
+  var player = Player(), rng = random.new(each(0..8)), is_small = false, time_left = 0s
+
+  // If the notice tells of a recipe that was replaced, this many undos would bring that back.
+  var way_back: Int? = none
+  player.wait(6s)
+  for _ in 0..200 {
+    act = Act.all[rng.below(Act.all.size)]
+    before = copy player.app
+    _ = player.press(act.keys)
+    if act is :last_pick {
+      while player.app.loom.cloth.picks.size < pick_count - 1 { player.app.weave() }
+    } else if act is :small_or_not {
+      is_small = not is_small
+      player.session.resize(if is_small { (40, 10) } else { (80, 24) })
+      _ = player.screen()
+    }
+
+    new_steps = player.app.bench.undo_count() - before.bench.undo_count()
+    way_back = way_back.map(count => count + new_steps)
+    if is_answered(before, act) {
+      (time_left, way_back) = (6s, if new_steps > 0 { 1 } else { none })
+    } else if way_back == 0 {
+      (time_left, way_back) = (0s, none)
+    }
+
+    for _ in 0..rng.below(5) {
+      expect is_small or player.has_notice() == (time_left > 0s)
+      shelved = player.app.shelf.lengths.size
+      player.session.advance(0.5s)
+      _ = player.screen()
+      time_left -= 0.5s
+      if time_left <= 0s and player.app.shelf.lengths.size > shelved {
+        (time_left, way_back) = (6s, none)
+      }
+    }
+  }
 }

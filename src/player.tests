@@ -71,7 +71,7 @@ pub fn Player.wait_for_picks(edit self, count: Size) {
   }
 }
 
-pub const moment = 100ms
+const moment = 100ms
 
 // Lets time pass a moment at a time, so that every timer goes off when it should.
 pub fn Player.wait(edit self, time: Duration) {
