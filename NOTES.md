@@ -15,6 +15,7 @@
 9. Undo gives me back exactly the recipe that I had.
 10. Sliding a bundle moves no other bundle's threads, and changes no cell's dips.
 11. A length that I saved before there were slides looks just as it did.
+12. A notice gets its full time, and never offers a key that won't do what it says.
 
 ## Other rules
 - A warp has 48 threads in 12 bundles, and a length has 108 picks, of which 6 at each end are plain cotton. A thread never shifts further than that margin, by its slide and its creep together.
@@ -41,7 +42,9 @@
 - `q` asks first if there's an unsaved length, or a recipe of your own that hasn't been woven. That includes one that a recipe from the book or the shelf has replaced on the bench, but not an earlier draft that you went on to edit.
 - `q` doesn't read saved files back, so it doesn't ask about one that was removed or damaged while the program ran.
 - Ctrl-C, a signal or a closed terminal ends the program at once, and unsaved work is lost.
-- A notice stays for 6 seconds, and offers a key only while that key does what it says. A finished length isn't announced over another notice.
+- A notice stays for 6 seconds from the key or event that raised it, even if it repeats the one that's up, unless a key raises another. Its time runs while it's hidden, as by a terminal that's too small, and a change of wording doesn't start it again.
+- A finished length isn't announced over another notice, even one of the length before. So a racing loom doesn't hide the hints for good.
+- The notice of a recipe from the book or the shelf offers `u` only while one `u` would bring back the recipe that it replaced. It goes once that has been done.
 - The shelf lists a recipe's first 7 baths, and says how many more there are. The bench has them all.
 - The shelf says how many of a recipe's bundles are slid, if any are.
 - With 16 colors or none, cloth, the painting frame, the brush and the palette are drawn in shades of gray. The tying frame then shows a shade only in the cursor's cell.

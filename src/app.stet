@@ -1,5 +1,5 @@
 // The whole workshop's state. This module knows nothing about the screen.
-import ./bench { Bench, Edit }
+import ./bench { Bench }
 import ./cloth { margin, pick_count }
 import ./loom { Loom }
 import ./palette { Swatch }
@@ -33,7 +33,12 @@ pub type Mode = tying | painting
 pub type Dialog = help | quit | palette(Swatch)
 
 // A notice stays up while more keys are pressed, so one that offers a key is worded as it's shown.
-pub type Notice = plain(Text) | recipe_replaced(Text) | sent(place_in_line: Size) | length_finished
+pub type Notice =
+  | plain(Text)
+  // `undo_count` is the bench's, just after the recipe was replaced.
+  | recipe_replaced(message: Text, undo_count: Size)
+  | sent(place_in_line: Size)
+  | length_finished
 
 pub data App {
   room: Room = :loom,
@@ -44,8 +49,9 @@ pub data App {
   mode: Mode = :tying,
   pattern: Pattern = first_pattern,  // the page that the pattern book is open at
   shelf: Shelf,
-  unrolled: Size = 0,  // how many lines of the shelf's length have gone off the top
-  notice: Notice? = none,
+  unrolled: Size = 0,       // how many lines of the shelf's length have gone off the top
+  notice: Notice? = none,   // raised only by `announce`
+  notice_number: Size = 0,  // tells a notice from the one before, even if they read the same
   dialog: Dialog? = none,
 }
 
@@ -61,8 +67,8 @@ pub fn App.new(seed: u64, saved: storage.Contents) -> App {
 
   for _ in 0..head_start { app.weave() }
   if saved.problems.first() is some(problem) {
-    app.notice =
-      :plain("Left {saved.problems.size.with_noun("file", "files")} off the shelf. {problem}")
+    files = saved.problems.size.with_noun("file", "files")
+    app.announce(:plain("Left {files} off the shelf. {problem}"))
   }
 
   app
@@ -94,14 +100,21 @@ pub fn App.weave(edit self) {
 
   // Someone who's looking through the shelf keeps their place.
   if @room is not :shelf { @shelf.select(@shelf.lengths.size - 1) }
-  if @notice is none { @notice = :length_finished }
+  if @notice is none { @announce(:length_finished) }
+}
+
+fn App.announce(edit self, take notice: Notice) {
+  @notice = notice
+  @notice_number += 1
 }
 
 // Offers a key only if it would do as the notice says just now.
 pub fn App.wording(self, notice: Notice) -> Text {
   match notice {
     :plain(message) => message
-    :recipe_replaced(message) => "{message} Press u to go back."
+    :recipe_replaced(message, undo_count) if undo_count == @bench.undo_count() =>
+      "{message} Press u to go back."
+    :recipe_replaced(message, _) => message
     :sent(place) if @pace is :racing => "Dyed and sent. It's number {place} in line."
     :sent(place) => "Dyed and sent. It's number {place} in line, and + hurries the loom."
     :length_finished if @length_to_save() == @shelf.lengths.size - 1 =>
@@ -128,25 +141,20 @@ pub fn App.open_palette(edit self) { @dialog = :palette(Swatch.for_brush(@bench.
 
 pub fn App.is_palette_open(self) -> Bool { @dialog is some(:palette(_)) }
 
-// Once the draft has changed again, u is no longer the way back to a recipe that was replaced.
-fn App.withdraw_way_back(edit self) {
-  if @notice is some(:recipe_replaced(_)) { @notice = none }
-}
-
-pub fn App.edit_draft(edit self, change: Edit) {
-  @withdraw_way_back()
-  @bench.apply(change)
-}
-
 pub fn App.undo(edit self) {
-  @withdraw_way_back()
-  if not @bench.undo() { @notice = :plain("There's nothing to undo.") }
+  if not @bench.undo() { return @announce(:plain("There's nothing to undo.")) }
+
+  // The recipe that the notice tells of has left the bench.
+  if @notice is some(:recipe_replaced(_, undo_count)) and @bench.undo_count() < undo_count {
+    @notice = none
+  }
 }
 
 // A recipe that's on the bench already leaves no step to undo.
 fn App.start_from(edit self, recipe: Recipe, message: Str) {
-  @notice = if recipe == @bench.draft.recipe { :plain(message) } else { :recipe_replaced(message) }
+  is_new = recipe != @bench.draft.recipe
   @bench.apply(:start_from(recipe))
+  @announce(if is_new { :recipe_replaced(message, @bench.undo_count()) } else { :plain(message) })
 }
 
 pub fn App.next_pattern(edit self) {
@@ -158,7 +166,7 @@ pub fn App.send_draft(edit self) {
   claim @warps() == (old self).warps() + [old @bench.draft.recipe]
 
   @loom.send(@bench.draft.recipe)
-  @notice = :sent(@loom.waiting.size)
+  @announce(:sent(@loom.waiting.size))
 }
 
 pub fn App.reuse_recipe(edit self) {
@@ -175,16 +183,16 @@ fn App.length_to_save(self) -> Size? {
 
 pub fn App.save(edit self, folder: Path) {
   index = @length_to_save() else {
-    @notice = :plain("A length can be saved once it comes off the loom.")
+    @announce(:plain("A length can be saved once it comes off the loom."))
     return
   }
 
   name = @shelf.save(index, folder) catch e {
-    @notice = :plain("Not saved: {e}")
+    @announce(:plain("Not saved: {e}"))
     return
   }
 
-  @notice = :plain("Saved as {name}, with its recipe.")
+  @announce(:plain("Saved as {name}, with its recipe."))
 }
 
 // Whether a recipe can be had again, from the pattern book or from a length on the shelf.

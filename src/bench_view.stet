@@ -84,23 +84,23 @@ fn handle_keys(edit app: App) {
   if pressed_step() is some((across, down)) { app.bench.move_cursor(across, down) }
   match app.mode {
     :tying => {
-      if is_typed(' ') { app.edit_draft(:toggle_binding) }
-      if pressed_shifted_step() is some((across, down)) { app.edit_draft(:carry(across, down)) }
+      if is_typed(' ') { app.bench.apply(:toggle_binding) }
+      if pressed_shifted_step() is some((across, down)) { app.bench.apply(:carry(across, down)) }
     }
     :painting => {
-      if is_typed(' ') { app.edit_draft(:paint) }
+      if is_typed(' ') { app.bench.apply(:paint) }
       if pressed_shifted_step() is some((across, down)) {
-        app.edit_draft(:paint_next(across, down))
+        app.bench.apply(:paint_next(across, down))
       }
 
-      if is_typed('o') { app.edit_draft(:fill) }
+      if is_typed('o') { app.bench.apply(:fill) }
       if is_typed('b') { app.open_palette() }
       if is_typed('e') { app.bench.pick_up() }
     }
   }
 
   for (key, change) in edit_keys {
-    if is_typed(key) { app.edit_draft(change) }
+    if is_typed(key) { app.bench.apply(change) }
   }
 
   if is_typed('[') { app.bench.choose_bath(-1) }

@@ -65,7 +65,9 @@ table Act      | keys: Str {
 }
 
 // Whether this act has a notice for an answer, wherever the player is now.
-fn is_answered(app: App, act: Act) -> Bool {
+fn is_answered(app: App, act: Act, is_small: Bool) -> Bool {
+  // A terminal that's too small shows no room, and takes none of a room's keys.
+  if is_small { return act is :save }
   match act {
     :save => true
     :pattern => app.room is :bench
@@ -98,7 +100,7 @@ test "whatever is done meanwhile, a notice stays for just 6 seconds from what ra
 
     new_steps = player.app.bench.undo_count() - before.bench.undo_count()
     way_back = way_back.map(count => count + new_steps)
-    if is_answered(before, act) {
+    if is_answered(before, act, is_small) {
       (time_left, way_back) = (6s, if new_steps > 0 { 1 } else { none })
     } else if way_back == 0 {
       (time_left, way_back) = (0s, none)

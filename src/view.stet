@@ -18,6 +18,11 @@ const notice_time = 6s
 
 // This runs again after every key or timer, so the state may change only inside a handler.
 pub fn show(edit app: App, ink: Ink, folder: Path) {
+  // Each notice has a timer of its own, which runs whether or not the notice is in sight.
+  if app.notice is not none and ui.after("notice {app.notice_number}", notice_time) {
+    app.notice = none
+  }
+
   if ui.every("weave", app.pace.pick_time) { app.weave() }
   ui.with_size((columns, rows) => {
     if columns >= min_columns and rows >= min_rows { return show_room(edit app, ink, columns) }
@@ -56,7 +61,7 @@ fn show_room(edit app: App, ink: Ink, columns: Size) {
       :shelf => shelf_view.show(edit app, ink)
     }
 
-    show_footer(edit app)
+    show_footer(app)
   })
 }
 
@@ -93,16 +98,11 @@ fn show_header(app: App) {
   ui.styled_text(runs, wraps: false)
 }
 
-fn show_footer(edit app: App) {
-  notice = app.notice.map(shown => app.wording(shown))
-
-  // The timer is named after the notice, so a new notice gets its full time.
-  if notice is some(name) and ui.after(name, notice_time) { app.notice = none }
-
+fn show_footer(app: App) {
   // The palette takes every key, so nothing else may offer one.
   if app.is_palette_open() { return ui.label("") }
 
-  text = notice else return show_hints([
+  notice = app.notice else return show_hints([
     ("Tab", "next room"),
     ("s", "save a length"),
     ("- +", "pace"),
@@ -110,5 +110,5 @@ fn show_footer(edit app: App) {
     ("q", "quit"),
   ])
 
-  ui.text(text, style: Style { color: :cyan })
+  ui.text(app.wording(notice), style: Style { color: :cyan })
 }
