@@ -3,7 +3,7 @@ import random
 import system { FakeDisk }
 import ./app { App }
 import ./cloth { pick_count }
-import ./player { Player }
+import ./player { Player, escape }
 
 with Fs, Disk, FileInfo, FileControl = FakeDisk.new()
 
@@ -47,6 +47,47 @@ test "an edit takes away the offer of u, but not the rest of the notice" {
   var player = Player()
   expect not player.press("\tp ").contains("u to go back")
   player.expect_for_six_seconds("From the pattern book: pomegranates.")
+}
+
+fn Player.is_foot_blank(edit self) -> Bool {
+  @glyphs().last_items(2).all(line => line.all(glyph => glyph.char == ' '))
+}
+
+test "the quit question hides the hints and the notice, until it's answered" {
+  var player = Player()
+  player.finish_length()
+  notice = "A length has come off the loom and onto the shelf, where s saves it."
+  expect player.screen().contains(notice)
+  expect player.press("q").contains("Quit, and lose these?") and player.is_foot_blank()
+  player.wait(1s)
+  expect player.press("n").contains(notice) and player.screen().contains("choose a weight")
+  expect player.press("s").contains("Saved as length-001")
+}
+
+test "with no notice up, the quit question hides the hint for s" {
+  var player = Player()
+  player.finish_length()
+  player.wait(6s)
+  expect player.screen().contains("s save a length")
+  expect not player.press("q").contains("s save a length")
+}
+
+test "the help hides the offer of u, which works again once it's closed" {
+  var player = Player(size: (80, 30))
+  _ = player.press("\t ")
+  tied = player.app.bench.draft
+  expect not player.press("p?").contains("u to go back") and player.is_foot_blank()
+  player.wait(1s)
+  expect player.press(escape).contains("Press u to go back")
+  _ = player.press("u")
+  expect player.app.bench.draft == tied
+}
+
+test "a notice's time runs out behind the help" {
+  var player = Player(size: (80, 30))
+  _ = player.press("\t p?")
+  player.wait(7s)
+  expect not player.press(escape).contains("pattern book") and not player.has_notice()
 }
 
 // What raises a notice, rewords it or hides it.
