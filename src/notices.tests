@@ -90,6 +90,22 @@ test "a notice's time runs out behind the help" {
   expect not player.press(escape).contains("pattern book") and not player.has_notice()
 }
 
+test "whichever key opens a dialog, in any room, nothing is offered at the foot of the screen" {
+  var start = Player(size: each((80, 30), (132, 50))), opened = 0
+  start.finish_length()
+  start.wait(each(0s, 6s))
+  _ = start.press(each("", "\t", "\tp", "\tv", "\t\t"))
+  for key in u8(' ')..=u8('~') {
+    var player = copy start
+    screen = player.press("{Char(key)}")
+    if player.app.dialog is none { continue }
+    opened += 1
+    expect player.is_foot_blank() and not screen.contains("z Z bundle")
+  }
+
+  expect opened >= 2
+}
+
 // What raises a notice, rewords it or hides it.
 table Act      | keys: Str {
   save         | "s"
