@@ -29,7 +29,8 @@
 - A stroke keeps the old baths in their order, and adds the fewest new ones, tied everywhere else. Each dip in turn takes the earliest old bath that still allows that fewest. New baths go just before the next old bath that the brush uses, or else at the end. Painted cells are unbound in just those baths.
 - After a stroke, every bath that's tied everywhere goes. If that's all of them, the first stays. The chosen bath stays chosen, or if it went, the next that remains, which may be one that the stroke added, or else the last.
 - The brush starts as plain cotton, and only `b` and `e` change it. Only `v` switches between tying and painting. Neither the brush nor the mode is saved.
-- The palette opens at the brush's swatch, or at plain cotton if the brush has more than two dips. Its arrows wrap round. While it's open, the loom keeps weaving, only its own keys work, and the hints and any notice are hidden.
+- The palette opens at the brush's swatch, or at plain cotton if the brush has more than two dips. Its arrows wrap round.
+- While the palette, the help or the quit question is open, the loom keeps weaving and only that dialog's keys work. The hints at the foot of the screen, the line below the preview and any notice are hidden.
 - A weight has 1 to 9 stones, and stays as it is from one length to the next.
 - A warp that's sent waits until the length on the loom is finished. Only a finished length can be saved.
 - An idle loom weaves its last recipe again, and can't be stopped.

@@ -139,8 +139,6 @@ pub fn App.switch_mode(edit self) {
 
 pub fn App.open_palette(edit self) { @dialog = :palette(Swatch.for_brush(@bench.brush)) }
 
-pub fn App.is_palette_open(self) -> Bool { @dialog is some(:palette(_)) }
-
 pub fn App.undo(edit self) {
   if not @bench.undo() { return @announce(:plain("There's nothing to undo.")) }
 

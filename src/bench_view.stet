@@ -6,7 +6,7 @@ import ./bench { Bench, Edit }
 import ./cloth { Cloth, margin, picks_per_segment }
 import ./dye { Color, rgb }
 import ./fold { Cell, cell_count }
-import ./keys { is_typed, pressed_shifted_step, pressed_step, show_hints }
+import ./keys { is_typed, pressed_shifted_step, pressed_step, show_foot_hints, show_hints }
 import ./loom_view { loom_width, show_loom }
 import ./palette_view { show_dips }
 import ./picture {
@@ -65,18 +65,13 @@ pub fn show(edit app: App, ink: Ink) {
     ui.column(width: :fixed(loom_width), () => {
       if app.mode is :painting { show_dips("Brush", app.bench.brush, ink) }
       show_preview(app.bench, ink)
-      if app.is_palette_open() { ui.label("") } else { show_slide(app.bench) }
+      show_slide(app)
     })
 
     if columns >= wide_width { show_loom(app.loom, none, ink) }
   }))
 
-  if app.is_palette_open() {
-    ui.label("")
-  } else {
-    show_hints(if app.mode is :tying { tying_hints } else { painting_hints })
-  }
-
+  show_foot_hints(app, if app.mode is :tying { tying_hints } else { painting_hints })
   handle_keys(edit app)
 }
 
@@ -205,11 +200,12 @@ fn show_baths(bench: Bench) {
   })
 }
 
-fn show_slide(bench: Bench) {
+fn show_slide(app: App) {
+  bench = app.bench
   slide = bench.draft.recipe.slides[bench.bundle]
   way = if slide > 0 { "down" } else { "up" }
   state = if slide == 0 { "isn't slid" } else { "is slid {slide.abs()} {way}" }
-  show_hints([(" z Z", "bundle {bench.bundle + 1} {state}")])
+  show_foot_hints(app, [(" z Z", "bundle {bench.bundle + 1} {state}")])
 }
 
 // Returns how many rows of the preview a slide moves a segment's first pick down, and its last.

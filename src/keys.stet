@@ -1,6 +1,7 @@
 // The keys that every room shares, and the line that lists a room's keys.
 import extra/term_ui as ui
 import extra/tui { Key, Run, Style }
+import ./app { App }
 import ./picture { muted }
 
 pub fn is_typed(char: Char) -> Bool { ui.is_pressed(:char(char)) }
@@ -41,4 +42,9 @@ pub fn show_hints(hints: [(Str, Str)]) {
   }
 
   ui.styled_text(runs, wraps: false)
+}
+
+// The same, for a row at the foot of the screen. That's left blank while a dialog takes every key.
+pub fn show_foot_hints(app: App, hints: [(Str, Str)]) {
+  if app.dialog is none { show_hints(hints) } else { ui.label("") }
 }

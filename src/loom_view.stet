@@ -3,7 +3,7 @@ import extra/term_ui as ui
 import extra/tui { Frame, Run, Style }
 import ./app { App }
 import ./cloth { Row, pick_count }
-import ./keys { is_typed, pressed_step, show_hints }
+import ./keys { is_typed, pressed_step, show_foot_hints }
 import ./loom { Loom }
 import ./picture { Ink, muted, on_screen, put_cloth, side_width, strong, swatch, wood }
 import ./recipe { Recipe }
@@ -22,7 +22,7 @@ pub fn show(edit app: App, ink: Ink) {
     show_loom(app.loom, app.weight, ink)
   })
 
-  show_hints([("←→ 1-8", "choose a weight"), ("↑", "add a stone"), ("↓", "take one off")])
+  show_foot_hints(app, [("←→ 1-8", "choose a weight"), ("↑", "add a stone"), ("↓", "take one off")])
   handle_keys(edit app)
 }
 

@@ -3,7 +3,7 @@ import extra/term_ui as ui
 import extra/tui { Run }
 import ./app { App }
 import ./cloth { Cloth, pick_count }
-import ./keys { is_typed, pressed_step, show_hints }
+import ./keys { is_typed, pressed_step, show_foot_hints }
 import ./loom_view { loom_width }
 import ./picture { Ink, muted, put_cloth, side_width, strong, swatch, wood }
 import ./recipe { Recipe }
@@ -18,7 +18,7 @@ pub fn show(edit app: App, ink: Ink) {
     ui.row(height: :fill, gap: 2, () => show_lengths(edit app, ink))
   })
 
-  show_hints([
+  show_foot_hints(app, [
     ("↑↓", "choose a length"),
     ("←→", "unroll"),
     ("Enter", "take its recipe to the bench"),

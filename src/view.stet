@@ -99,8 +99,8 @@ fn show_header(app: App) {
 }
 
 fn show_footer(app: App) {
-  // The palette takes every key, so nothing else may offer one.
-  if app.is_palette_open() { return ui.label("") }
+  // A dialog takes every key, so nothing else may offer one.
+  if app.dialog is not none { return ui.label("") }
 
   notice = app.notice else return show_hints([
     ("Tab", "next room"),
