@@ -3,7 +3,8 @@ import random
 import system { FakeDisk }
 import ./app { App }
 import ./cloth { pick_count }
-import ./player { Player, escape }
+import ./player { Player, back_tab, escape }
+import ./storage
 
 with Fs, Disk, FileInfo, FileControl = FakeDisk.new()
 
@@ -104,6 +105,41 @@ test "whichever key opens a dialog, in any room, nothing is offered at the foot 
   }
 
   expect opened >= 2
+}
+
+test "the opening notice goes for good once I leave the loom" {
+  var player = Player()
+  expect player.screen().contains("Keep the weights even")
+  (away, back) = each(("\t", back_tab), (back_tab, "\t"))
+  expect player.press(away).contains("q quit") and player.press(back).contains("q quit")
+}
+
+test "a report of files that were left off the shelf follows me from the loom" {
+  var player = Player(saved: storage.Contents { problems: ["torn.json"] })
+  _ = player.press("\t")
+  player.expect_for_six_seconds("Left 1 file off the shelf.")
+}
+
+test "away from the bench a notice drops its offer of u, which returns if I do" {
+  var player = Player()
+  _ = player.press("\t ")
+  tied = player.app.bench.draft
+  _ = player.press("p")
+  for is_at_bench in [false, false, true] {
+    player.wait(1s)
+    screen = player.press("\t")
+    expect screen.contains("From the pattern book: pomegranates.")
+    expect screen.contains("Press u to go back") == is_at_bench
+  }
+
+  if each(true, false) {
+    expect player.press("u").contains("q quit") and player.app.bench.draft == tied
+  } else {
+    player.wait(2.9s)
+    expect player.press("\t").contains("From the pattern book")
+    player.wait(0.1s)
+    expect player.screen().contains("q quit")
+  }
 }
 
 // What raises a notice, rewords it or hides it.
