@@ -356,7 +356,12 @@ test "for as long as a notice offers a key, that key does what the notice says" 
 
   screen = player.screen()
   if screen.contains("u to go back") {
-    expect player.app.bench.undo() and player.app.bench.draft == way_back
+    _ = player.press("u")
+    expect player.app.bench.draft == way_back
+  } else if screen.contains("Keep the weights even") {
+    loads = player.app.loom.tension.loads
+    _ = player.press(up)
+    expect player.app.loom.tension.loads != loads and player.press("\t").contains("Tied for")
   } else if screen.contains("A length has come off") {
     _ = player.press(if screen.contains("End and then s") { "\x1b[Fs" } else { "s" })
     expect player.app.shelf.lengths.last() is some(newest) and newest.saved_as is not none
@@ -364,6 +369,10 @@ test "for as long as a notice offers a key, that key does what the notice says" 
     pick_time = player.app.pace.pick_time
     _ = player.press("+")
     expect player.app.pace.pick_time < pick_time
+  } else if player.app.notice is some(notice) {
+    // A notice that makes some other offer needs a case above.
+    words = player.app.wording(notice).words().map(word => word.trim_chars(ascii_set(".,")))
+    expect not words.any(word => word is "Press" | "press" | "Tab" | "u" | "s" | "+" | "?")
   }
 }
 
