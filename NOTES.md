@@ -45,7 +45,8 @@
 - Ctrl-C, a signal or a closed terminal ends the program at once, and unsaved work is lost.
 - A notice stays for 6 seconds from the key or event that raised it, even if it repeats the one that's up, unless a key raises another. Its time runs while it's hidden, as by a terminal that's too small, and a change of wording doesn't start it again.
 - A finished length isn't announced over another notice, even one of the length before. So a racing loom doesn't hide the hints for good.
-- The notice of a recipe from the book or the shelf offers `u` only while one `u` would bring back the recipe that it replaced. It goes once that has been done.
+- The notice of a recipe from the book or the shelf offers `u` only at the bench, and while one `u` would bring back the recipe that it replaced. It goes once that has been done.
+- The opening notice goes when I leave the loom.
 - The shelf lists a recipe's first 7 baths, and says how many more there are. The bench has them all.
 - The shelf says how many of a recipe's bundles are slid, if any are.
 - With 16 colors or none, cloth, the painting frame, the brush and the palette are drawn in shades of gray. The tying frame then shows a shade only in the cursor's cell.

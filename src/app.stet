@@ -34,7 +34,8 @@ pub type Dialog = help | quit | palette(Swatch)
 
 // A notice stays up while more keys are pressed, so one that offers a key is worded as it's shown.
 pub type Notice =
-  | plain(Text)
+  | plain(Text)  // one that offers no key
+  | opening
   // `undo_count` is the bench's, just after the recipe was replaced.
   | recipe_replaced(message: Text, undo_count: Size)
   | sent(place_in_line: Size)
@@ -60,9 +61,7 @@ pub fn App.new(seed: u64, saved: storage.Contents) -> App {
     loom: Loom(first_pattern.recipe(), seed),
     bench: Bench(first_pattern.recipe()),
     shelf: Shelf(saved.lengths),
-    notice: :plain(
-      "Keep the weights even with the arrows. Tab goes to the dye bench, and ? helps."
-    ),
+    notice: :opening,
   }
 
   for _ in 0..head_start { app.weave() }
@@ -112,8 +111,9 @@ fn App.announce(edit self, take notice: Notice) {
 pub fn App.wording(self, notice: Notice) -> Text {
   match notice {
     :plain(message) => message
-    :recipe_replaced(message, undo_count) if undo_count == @bench.undo_count() =>
-      "{message} Press u to go back."
+    :opening => "Keep the weights even with the arrows. Tab goes to the dye bench, and ? helps."
+    :recipe_replaced(message, undo_count)
+      if @room is :bench and undo_count == @bench.undo_count() => "{message} Press u to go back."
     :recipe_replaced(message, _) => message
     :sent(place) if @pace is :racing => "Dyed and sent. It's number {place} in line."
     :sent(place) => "Dyed and sent. It's number {place} in line, and + hurries the loom."
@@ -131,6 +131,9 @@ pub fn App.change_pace(edit self, steps: i8) {
 
 pub fn App.change_room(edit self, steps: i8) {
   @room = Room.all[(Int(@room) + steps).floor_mod(Room.all.size)]
+
+  // What it says is only true at the loom.
+  if @notice is some(:opening) { @notice = none }
 }
 
 pub fn App.switch_mode(edit self) {
