@@ -3,8 +3,9 @@ import system { FakeDisk }
 import extra/tui { Run, Style }
 import ./cloth { pick_count }
 import ./dye { Color, Dye, rgb, undyed }
-import ./picture { ink_for }
-import ./player { Player, back_tab, exact, picks_in }
+import ./picture { ink_for, solid, wood }
+import ./player { Player, back_tab, exact, from_screen, picks_in, speckled }
+import ./recipe { Bath }
 import ./storage
 
 with Fs, Disk, FileInfo, FileControl = FakeDisk.new()
@@ -113,4 +114,65 @@ test "madder is the same red from its swatch to the shelf, and is saved in its t
   var later = Player(exact, saved: storage.load("cloth"))
   _ = later.press(back_tab)
   expect picks_in(later.glyphs()[8..]).all(row => row == List.filled(48, rgb(193, 49, 38)))
+}
+
+// The whole rule, written out slowly and apart from the code that draws.
+fn expect_true_to(color: Color, shown: Color) {
+  is_one_dye = Dye.all.any(dye => color == undyed.dipped(dye) or color == dye.color)
+  allowed = List.filled_by(240, number => xterm_color(16 + number)).filter(other => {
+    spread(color) < 48 or has_hue(other, hue(color), if is_one_dye { 20.0 } else { 30.0 })
+  })
+
+  expect allowed.has(shown)
+  expect allowed.all(other => gap(other, color) >= gap(shown, color))
+}
+
+fn gap(one: Color, other: Color) -> Int {
+  [(one.red, other.red), (one.green, other.green), (one.blue, other.blue)].sum(
+    ((from, to)) => (Int(from) - to).pow(2)
+  )
+}
+
+test "any color is drawn as the nearest of the 256 that keeps its hue" {
+  red = u8(15 * each(0..=17))
+  for green in 0..=255 by 15 {
+    for blue in 0..=255 by 3 {
+      color = rgb(red, u8(green), u8(blue))
+      expect_true_to(color, seen(solid(color, 1, coarse).style.color))
+    }
+  }
+}
+
+test "on every screen, each color but the wood's is true to the one that 24 bits would show" {
+  keys = each("", "\t", "\tlj]]]]]]]]", "\tve", "\tvbjjjjj", back_tab, "{back_tab}k")
+  [fine, rough] = [exact, coarse].map(ink => {
+    var player = Player(ink, (132, 40)), recipe = speckled()
+    player.app.loom.send(recipe)
+    for at, dye in [Dye.indigo, :logwood, :walnut, :iron] {
+      recipe.baths.insert(0, Bath { ..speckled().baths[at], dye })
+    }
+
+    player.app.bench.apply(:start_from(recipe))
+    player.app.send_draft()
+    for _ in 0..3 * pick_count { player.app.weave() }
+    _ = player.press(keys)
+    player.glyphs().flat_map(line => line)
+  }) else panic("there are two inks")
+
+  var pairs = Set<(Color, Color)>()
+  for at, glyph in fine {
+    expect rough[at].char == glyph.char
+    style = rough[at].style
+    for (color, drawn) in [
+      (glyph.style.color, style.color),
+      (glyph.style.background, style.background),
+    ] {
+      if color is :rgb(_, _, _) and color != wood.color {
+        pairs.add((from_screen(color), seen(drawn)))
+      }
+    }
+  }
+
+  expect pairs.size > 30
+  for (color, shown) in pairs { expect_true_to(color, shown) }
 }
