@@ -16,6 +16,7 @@
 10. Sliding a bundle moves no other bundle's threads, and changes no cell's dips.
 11. A length that I saved before there were slides looks just as it did.
 12. A notice gets its full time, and never offers a key that won't do what it says.
+13. What's done for 256 colors changes no length's look with 24-bit color or in shades, and no saved file.
 
 ## Other rules
 - A warp has 48 threads in 12 bundles, and a length has 108 picks, of which 6 at each end are plain cotton. A thread never shifts further than that margin, by its slide and its creep together.
@@ -49,4 +50,6 @@
 - The opening notice goes when I leave the loom.
 - The shelf lists a recipe's first 7 baths, and says how many more there are. The bench has them all.
 - The shelf says how many of a recipe's bundles are slid, if any are.
+- A color is strong if the greatest and least of its red, green and blue are 48 or more apart. With 256 colors, a strong one is never gray, and keeps its hue to within 30 degrees. One dye alone, which is a single dip on plain cotton or a bath's dot, keeps it to within 20.
+- Within those limits, a color is drawn as the nearest of the terminal's colors 16 to 255, by straight distance in red, green and blue. That goes for the cloth, the bare warp, both frames, the brush, the palette and the dots.
 - With 16 colors or none, cloth, the painting frame, the brush and the palette are drawn in shades of gray. The tying frame then shows a shade only in the cursor's cell.

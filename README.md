@@ -8,6 +8,8 @@ A full-screen terminal toy. Tie bindings on folded bundles of thread, dip them i
 
 It needs a terminal of at least 80 by 22, and looks best in 24-bit color. At 132 columns, the loom is shown beside the dye bench.
 
+With 256 colors, a strong color keeps its hue to within 30 degrees, or 20 for one dye alone, and plain cotton and the nine dyes all differ. But some mixes must look alike: the palette's 91 swatches share 35 colors, and a dull mix may be gray. With 16 colors or none, cloth is drawn in just five shades, so many colors look alike, such as indigo and madder. A swatch's name still tells it apart, and a length is always saved in its true colors.
+
 ## Playing
 Tab goes from room to room, `-` and `+` set the loom's pace, `s` saves a length, `?` lists every key and `q` quits. `h`, `j`, `k` and `l` work as arrows.
 

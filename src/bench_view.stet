@@ -59,7 +59,7 @@ pub fn show(edit app: App, ink: Ink) {
       show_frame(app.bench, app.mode, ink)
       show_hints([("f", "across: {app.bench.draft.recipe.across.title}")])
       show_hints([("g", "along:  {app.bench.draft.recipe.along.title}")])
-      show_baths(app.bench)
+      show_baths(app.bench, ink)
     })
 
     ui.column(width: :fixed(loom_width), () => {
@@ -157,9 +157,9 @@ fn put_cell(edit frame: Frame, bench: Bench, mode: Mode, bundle: Cell, stretch: 
   is_cursor = bundle == bench.bundle and stretch == bench.stretch
   style = match ink {
     :shades => Style { dim: not is_bound }
-    :color(_) => Style {
-      color: on_screen(color.blend(contrast(color), if is_bound { 60 } else { 15 })),
-      background: on_screen(color),
+    :color(_) | :numbered => Style {
+      color: on_screen(color.blend(contrast(color), if is_bound { 60 } else { 15 }), ink),
+      background: on_screen(color, ink),
     }
   }
 
@@ -174,16 +174,16 @@ fn put_cursor(edit frame: Frame, bench: Bench, mode: Mode, ink: Ink) {
     ("◀", bench.bundle + 1, 2 * bench.bundle + 3),
   ] {
     var style = Style { color: :yellow, bold: true }
-    if ink is :color(_) and Cell.of(neighbor) is some(bundle) {
+    if ink is not :shades and Cell.of(neighbor) is some(bundle) {
       color = cell_color(bench, mode, bundle, bench.stretch)
-      (style.color, style.background) = (on_screen(contrast(color)), on_screen(color))
+      (style.color, style.background) = (on_screen(contrast(color), ink), on_screen(color, ink))
     }
 
     frame.put(left, 1 + bench.stretch, pointer, style)
   }
 }
 
-fn show_baths(bench: Bench) {
+fn show_baths(bench: Bench, ink: Ink) {
   baths = bench.draft.recipe.baths
   show_hints([("[ ]", "bath {bench.draft.bath + 1} of {baths.size}")])
   ui.canvas((edit frame) => {
@@ -193,7 +193,7 @@ fn show_baths(bench: Bench) {
       label = "{first + row + 1}. {bath.dye.name.pad_end(10)}{bath.bound_count()} tied"
       frame.put(0, row, if is_chosen { "▸" } else { " " }, Style { color: :yellow })
       frame.put_row(2, row, [
-        swatch(bath.dye),
+        swatch(bath.dye, ink),
         tui.Run { text: " {label}", style: Style { bold: is_chosen } },
       ])
     }

@@ -82,6 +82,12 @@ test "plain cotton and the nine dyes alone are ten different colors" {
   expect Set.of(List.filled_by(10, row => swatch_after("j".repeat(row)))).size == 10
 }
 
+test "the palette has as many colors as README.md says" {
+  pairs = Dye.all.flat_map(first => Dye.all.map(second => undyed.dipped(first).dipped(second)))
+  colors = [undyed] + Dye.all.map(dye => undyed.dipped(dye)) + pairs
+  expect Set.of(colors.map(color => seen(solid(color, 1, coarse).style.color))).size == 35
+}
+
 // Expects the screen's cloth to have just this color, but for `ends` rows at the top.
 fn Player.expect_cloth(edit self, color: Color, ends: Size) {
   threads = @glyphs()[ends..].flat_map(line => line.filter(glyph => glyph.char == '▀'))

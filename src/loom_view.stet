@@ -18,7 +18,7 @@ const weight_rows = 4
 
 pub fn show(edit app: App, ink: Ink) {
   ui.row(height: :fill, gap: 2, () => {
-    ui.column(width: :fixed(side_width), () => show_progress(app))
+    ui.column(width: :fixed(side_width), () => show_progress(app, ink))
     show_loom(app.loom, app.weight, ink)
   })
 
@@ -37,10 +37,10 @@ fn handle_keys(edit app: App) {
   }
 }
 
-fn show_progress(app: App) {
+fn show_progress(app: App, ink: Ink) {
   cloth = app.loom.cloth
   ui.label("On the loom", style: strong)
-  show_dyes(cloth.recipe)
+  show_dyes(cloth.recipe, ink)
   ui.progress_bar(cloth.picks.size, pick_count, style: wood)
   ui.label("")
 
@@ -50,13 +50,13 @@ fn show_progress(app: App) {
 
   ui.label("Next", style: strong)
   if app.loom.waiting.is_empty() { ui.label("the same again", style: muted) }
-  for waiting in app.loom.waiting { show_dyes(waiting) }
+  for waiting in app.loom.waiting { show_dyes(waiting, ink) }
 }
 
-fn show_dyes(recipe: Recipe) {
+fn show_dyes(recipe: Recipe, ink: Ink) {
   var runs = List<Run>()
   for bath in recipe.baths {
-    runs.push(swatch(bath.dye))
+    runs.push(swatch(bath.dye, ink))
     runs.push(Run { text: "{bath.dye.name} " })
   }
 
@@ -82,7 +82,8 @@ pub fn show_loom(loom: Loom, selected: Weight?, ink: Ink) {
     put_posts(edit frame)
     put_cloth(edit frame, 1, shuttle_row - shown.size / 2, shown, ink)
     for line in 0..=bare_warp_rows {
-      put_bare_warp(edit frame, shuttle_row + line, rows[min(woven + 2 * line, pick_count - 1)])
+      coming = rows[min(woven + 2 * line, pick_count - 1)]
+      put_bare_warp(edit frame, shuttle_row + line, coming, ink)
     }
 
     put_shuttle(edit frame, shuttle_row, woven)
@@ -98,9 +99,9 @@ fn put_posts(edit frame: Frame) {
   }
 }
 
-fn put_bare_warp(edit frame: Frame, top: Int, row: Row) {
+fn put_bare_warp(edit frame: Frame, top: Int, row: Row, ink: Ink) {
   for column, color in row {
-    frame.put(1 + column, top, "┃", Style { color: on_screen(color) })
+    frame.put(1 + column, top, "┃", Style { color: on_screen(color, ink) })
   }
 }
 

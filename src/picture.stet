@@ -3,14 +3,15 @@ import colors { ColorSupport }
 import extra/tui { Frame, Run, Style }
 import ./cloth { Row }
 import ./dye { Color, Dye, Percent, rgb }
+import ./xterm
 
-// `grain` is how much darker a thread is where it dips under the weft. A palette of 256 colors is
-// too coarse for that. With few colors or none, a dye is shown only by how dark it is.
-pub type Ink = color(grain: Percent) | shades
+// `grain` is how much darker a thread is where it dips under the weft. The 256 `numbered` colors
+// are too coarse for that. With few colors or none, a dye is shown only by how dark it is.
+pub type Ink = color(grain: Percent) | numbered | shades
 
 pub table ink_for(support: ColorSupport) -> Ink {
   :true_color                    => :color(4)
-  :ansi256                       => :color(0)
+  :ansi256                       => :numbered
   :plain or :no_color or :ansi16 => :shades
 }
 
@@ -23,10 +24,13 @@ pub const wood = Style { color: :rgb(190, 140, 84) }
 pub const muted = Style { dim: true }
 pub const strong = Style { bold: true }
 
-pub fn on_screen(color: Color) -> tui.Color { :rgb(color.red, color.green, color.blue) }
+pub fn on_screen(color: Color, ink: Ink) -> tui.Color {
+  if ink is :numbered { return :numbered(xterm.number_for(color)) }
+  :rgb(color.red, color.green, color.blue)
+}
 
-pub fn swatch(dye: Dye) -> Run {
-  Run { text: "●", style: Style { color: on_screen(dye.color) } }
+pub fn swatch(dye: Dye, ink: Ink) -> Run {
+  Run { text: "●", style: Style { color: on_screen(dye.color, ink) } }
 }
 
 // Returns from 0 for black to 255 for white.
@@ -45,39 +49,40 @@ pub table shade(light: Int) -> Str {
 // Returns a block of one color that's this many columns wide.
 pub fn solid(color: Color, width: Size, ink: Ink) -> Run {
   match ink {
-    :color(_) => Run {
+    :color(_) | :numbered => Run {
       text: "█".repeat(width),
-      style: Style { color: on_screen(color), background: on_screen(color) },
+      style: Style { color: on_screen(color, ink), background: on_screen(color, ink) },
     }
     :shades => Run { text: shade(lightness(color)).repeat(width) }
   }
 }
 
-// Draws one row of text, whose top half is `upper` and whose bottom half is `lower`.
-pub fn put_picks(edit frame: Frame, left: Int, top: Int, upper: Row, lower: Row, ink: Ink) {
-  for column in 0..upper.size {
-    match ink {
-      :color(grain) => {
-        style = Style {
-          color: on_screen(upper[column].blend(black, if column % 2 == 0 { 0 } else { grain })),
-          background: on_screen(
-            lower[column].blend(black, if column % 2 == 0 { grain } else { 0 })
-          ),
-        }
-
-        frame.put(left + column, top, "▀", style)
-      }
-      :shades => {
-        mixed = upper[column].blend(lower[column], 50)
-        frame.put(left + column, top, shade(lightness(mixed)), Style {})
-      }
-    }
-  }
-}
-
-// Draws the rows downward from `top`. An odd one at the end is left out.
+// Draws the rows downward from `top`, two to a row of text. An odd one at the end is left out.
 pub fn put_cloth(edit frame: Frame, left: Int, top: Int, rows: [Row], ink: Ink) {
+  // Numbering a color takes a search, and thousands of cells share a few colors.
+  var known = Map<Color, tui.Color>()
   for line in 0..rows.size / 2 {
-    put_picks(edit frame, left, top + line, rows[2 * line], rows[2 * line + 1], ink)
+    for column, upper in rows[2 * line] {
+      lower = rows[2 * line + 1][column]
+      (text, style) = match ink {
+        :color(grain) => (
+          "▀",
+          Style {
+            color: on_screen(upper.blend(black, if column % 2 == 0 { 0 } else { grain }), ink),
+            background: on_screen(lower.blend(black, if column % 2 == 0 { grain } else { 0 }), ink),
+          },
+        )
+        :numbered => (
+          "▀",
+          Style {
+            color: known.get_or_insert_by(upper, () => on_screen(upper, ink)),
+            background: known.get_or_insert_by(lower, () => on_screen(lower, ink)),
+          },
+        )
+        :shades => (shade(lightness(upper.blend(lower, 50))), Style {})
+      }
+
+      frame.put(left + column, top + line, text, style)
+    }
   }
 }

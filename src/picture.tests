@@ -14,7 +14,8 @@ test "each thread has a column, with one pick above the other" {
   expect frame.text().trim() == "▀".repeat(thread_count)
   expect frame.runs()[0][0].style
     == Style { color: :rgb(0, 0, 200), background: :rgb(235, 228, 204) }
-  expect frame.runs()[0][1].style == Style { color: :rgb(96, 0, 0), background: on_screen(undyed) }
+  expect frame.runs()[0][1].style
+    == Style { color: :rgb(96, 0, 0), background: :rgb(244, 237, 212) }
 }
 
 test "without color, a dyed thread is darker" {

@@ -104,7 +104,8 @@ pub fn from_screen(color: tui.Color) -> Color {
 // Whether this is part of a solid block of that color.
 pub fn Glyph.shows(self, color: Color, ink: Ink) -> Bool {
   match ink {
-    :color(_) => @style == Style { color: on_screen(color), background: on_screen(color) }
+    :color(_) | :numbered => @style
+      == Style { color: on_screen(color, ink), background: on_screen(color, ink) }
     :shades => "{@char}" == shade(lightness(color)) and @style == Style {}
   }
 }

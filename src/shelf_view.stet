@@ -45,7 +45,7 @@ fn show_lengths(edit app: App, ink: Ink) {
   cloth = length.cloth
   ui.column(width: :fixed(side_width), gap: 1, () => {
     show_list(edit app)
-    ui.column(() => show_recipe(cloth.recipe))
+    ui.column(() => show_recipe(cloth.recipe, ink))
   })
 
   show_cloth(cloth, app.unrolled, ink)
@@ -62,7 +62,7 @@ fn show_list(edit app: App) {
   app.shelf.select(selected)
 }
 
-fn show_recipe(recipe: Recipe) {
+fn show_recipe(recipe: Recipe, ink: Ink) {
   ui.label("Recipe", style: strong)
   ui.label("across: {recipe.across.title}")
   ui.label("along:  {recipe.along.title}")
@@ -71,7 +71,10 @@ fn show_recipe(recipe: Recipe) {
 
   for bath in recipe.baths.first_items(listed_baths) {
     ui.styled_text(
-      [swatch(bath.dye), Run { text: " {bath.dye.name.pad_end(10)}{bath.bound_count()} tied" }],
+      [
+        swatch(bath.dye, ink),
+        Run { text: " {bath.dye.name.pad_end(10)}{bath.bound_count()} tied" },
+      ],
       wraps: false,
     )
   }
