@@ -34,6 +34,7 @@ No proof reaches the screen or the keys. So what's drawn, and that each key does
 - **Undo.** Each edit that changes the recipe, a whole stroke included, is one step, and undoing it gives back exactly the recipe and the chosen bath from before. An edit that changes nothing leaves no step.
 - **Threads.** Every prepared thread appears exactly once across the cloth, whatever the folds. Which repeats and mirror images each fold makes is only tested.
 - **Order of colors.** However a thread is slid and pulled, its colors keep their order, and none is jumped over or falls off an end. A pick shows only the color of the thread that lies in it, or a mix where two colors meet. Each of a thread's colors shows nearly pure in some pick: to within a seventh of the range of red, green and blue. The exact mix at a soft edge is only tested.
+- **256 colors.** Every color has a stand-in among the 256, and it's the nearest one that keeps a strong color's hue within its limit. The sums that measure strength, hue and nearness, the limits themselves and the list of the terminal's colors are only tested, against a slow model.
 - **Weaving.** A thread starts from its slid place, and at each pick it creeps toward where its own tension pulls it. The picks already woven stay as they were. From a length's first pick until its weight is first uneven, a thread lies within three quarters of a pick of its slid place. Tension drifts without warning, so even a well-tended thread can stray further. How it drifts is only tested.
 - **Weights.** Changing a weight changes the pull on no threads but its own, and more stones pull those further, as far as the plain margin at the length's end allows. A weight that's uneven can always be moved a stone nearer to even. The loom never moves a stone by itself, even between lengths.
 - **From bench to shelf.** The loom weaves the warps in the order that they were sent, each with the recipe that it was sent with. Every finished length goes to the shelf, which never changes or drops one. That nothing else in the program disturbs the loom or the shelf, and that a length's own recipe is what goes back to the bench, are only tested.
@@ -42,7 +43,7 @@ No proof reaches the screen or the keys. So what's drawn, and that each key does
 
 ## What's only tested
 As well as what's named above:
-- **The screen.** Tests read the colors back, cell by cell, from the loom at every pick, the tying frame at every bath, the painting frame, all 91 swatches, the preview under every pair of folds and with slides, and the shelf as it unrolls and after a restart. They also try each room in shades, with a grain, and at widths from 78 to 135.
+- **The screen.** Tests read the colors back, cell by cell, from the loom at every pick, the tying frame at every bath, the painting frame, all 91 swatches, the preview under every pair of folds and with slides, and the shelf as it unrolls and after a restart. They also try each room in shades, with a grain, and at widths from 78 to 135. With 256 colors, they compare each cell of each room with its 24-bit color.
 - **The bench's other edits,** and that no key gets past the palette.
 - **Notices:** that a key does what a notice offers it for, for as long as the notice is up.
 - **The disk:** several saves at once, a failing disk, files that are removed, renamed or damaged while the program runs, a power cut at each step of a save, and that a file from before there were slides keeps its colors.

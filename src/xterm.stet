@@ -20,18 +20,57 @@ const lone_dyes: List<Color> =
 // A color with this much chroma is strong, and has to keep its hue.
 const strong_chroma = 48
 
+fn may_stand_for(choice: Color, color: Color) -> Bool {
+  chroma(color) < strong_chroma
+    or is_hue_within(color, choice, if lone_dyes.has(color) { 20 } else { 30 })
+}
+
 pub fn number_for(color: Color) -> u8 {
-  is_strong = chroma(color) >= strong_chroma
-  degrees = if lone_dyes.has(color) { 20 } else { 30 }
-  var best: Size? = none, least = Int.max_value()
-  for at, choice in choices {
-    apart = squared_distance(color, choice)
-    if apart < least and (not is_strong or is_hue_within(color, choice, degrees)) {
-      (best, least) = (at, apart)
+  claim never panics
+  claim result >= first_number
+  spec chosen = choices[result - first_number]
+  claim may_stand_for(chosen, color)
+  claim every other in choices {
+    if may_stand_for(other, color) {
+      squared_distance(color, chosen) <= squared_distance(color, other)
     }
   }
 
+  var best: Size? = none, least = Int.max_value()
+  for at, choice in choices {
+    invariant if best is some(found) {
+      found < at
+        and may_stand_for(choices[found], color)
+        and least == squared_distance(color, choices[found])
+    } else {
+      least == Int.max_value()
+    }
+
+    invariant every earlier in 0..at {
+      if may_stand_for(choices[earlier], color) {
+        best is not none and least <= squared_distance(color, choices[earlier])
+      }
+    }
+
+    apart = squared_distance(color, choice)
+    if apart < least and may_stand_for(choice, color) { (best, least) = (at, apart) }
+  }
+
+  proof some_choice_will_do(color)
   u8(first_number + (best else panic("every hue is near to that of some choice")))
+}
+
+proof fn some_choice_will_do(color: Color) {
+  claim any choice in choices { may_stand_for(choice, color) }
+
+  if lone_dyes.has(color) {
+    prove every lone in lone_dyes {
+      any choice in choices { may_stand_for(choice, lone) }
+    }
+  } else {
+    // These are red, yellow, green, cyan, blue and magenta, which are 60 degrees apart.
+    prove [180, 210, 30, 35, 5, 185].any(at => may_stand_for(choices[at], color))
+  }
 }
 
 fn squared_distance(one: Color, other: Color) -> Int {
