@@ -1,5 +1,7 @@
 import io
+import json
 import system { FakeDisk }
+import ./cloth { Shift }
 import ./dye { Color }
 import ./loom { Loom }
 import ./player { Player, back_tab, exact, picks_in, speckled }
@@ -194,4 +196,40 @@ test "whatever happens to the folder, s leaves its length in the file it names" 
       }
     }
   }
+}
+
+// Returns a length whose threads have all strayed by this much.
+fn strayed(shift: Shift) -> Cloth {
+  var cloth = Cloth(speckled())
+  for _ in 0..pick_count { cloth.weave([shift; 48]) }
+  cloth
+}
+
+// Starts at the shelf, with one length in the folder under each of these names.
+fn with_names(names: [Str], cloth: Cloth) -> Player {
+  for name in names { Fs.write_file("cloth/{name}.json", json.encode(cloth)) }
+  var player = Player(exact, (80, 22), storage.load("cloth"))
+  _ = player.press(back_tab)
+  player
+}
+
+// Returns the rows of the shelf's list, with single spaces and no scroll bar.
+fn Player.listed(edit self) -> List<Text> {
+  side = @screen().lines()[1..].map(line => line.cut_text("▀").0.words().list().join(" "))
+  heading = side.find("Recipe") else panic("there's no recipe")
+  side[..heading].filter(row => not row.is_empty())
+}
+
+test "long names lose their middles, and keep the shelf's word" {
+  (cloth, rows) = each(
+    (strayed(24), ["blue arro…g scarf 1 misty", "blue arro…g scarf 2 misty", "length-001 misty"]),
+    (
+      strayed(0),
+      ["blue ar…scarf 1 feathered", "blue ar…scarf 2 feathered", "length-001 feathered"],
+    ),
+  )
+
+  long = "blue arrowheads for the long scarf"
+  var player = with_names(["{long} 1", "{long} 2", "length-001"], cloth)
+  expect player.listed().sorted() == rows.map(row => copy row)
 }
