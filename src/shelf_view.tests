@@ -1,6 +1,8 @@
 import io
 import json
 import system { FakeDisk }
+import unicode
+import extra/tui
 import ./cloth { Shift }
 import ./dye { Color }
 import ./loom { Loom }
@@ -233,3 +235,31 @@ test "long names lose their middles, and keep the shelf's word" {
   var player = with_names(["{long} 1", "{long} 2", "length-001"], cloth)
   expect player.listed().sorted() == rows.map(row => copy row)
 }
+
+test "a name of any length and letters keeps both of its ends, and the word shows whole" {
+  cloth = strayed(each(0, 14, 24, 60))
+  letters = each("abcdefghijk", "éa\u{301}ßøñ", "青い矢じりの", "a青b🧣c👩‍🎨", "ab\tcd")
+  alphabet = unicode.graphemes(letters).list()
+  for size in 1..=32 {
+    chars = List.filled_by(size, at => alphabet[at % alphabet.size])
+    name = chars.join("")
+    saved = storage.Contents { lengths: [storage.SavedLength { name, cloth }] }
+    var player = Player(exact, (80, 22), saved)
+    _ = player.press(back_tab)
+
+    // Blanks and line breaks don't matter here.
+    listed = player.listed().join("").replace(" ", "")
+    shown = listed.strip_suffix(cloth.character()) else panic("{listed} has lost its word")
+    (head, tail) = shown.cut_text("…")
+    if tail is some(end) {
+      expect size > 14 and tui.display_width("{name} {cloth.character()}") > 25
+      expect head.starts_with(unspaced(chars[..7])) and unspaced(chars).starts_with(head)
+      expect end.ends_with(unspaced(chars[size - 7..])) and unspaced(chars).ends_with(end)
+      expect head.size + end.size < name.size
+    } else {
+      expect shown == unspaced(chars)
+    }
+  }
+}
+
+fn unspaced(chars: [Str]) -> Text { chars.join("").replace("\t", "") }
