@@ -48,6 +48,7 @@
 - A finished length isn't announced over another notice, even one of the length before. So a racing loom doesn't hide the hints for good.
 - The notice of a recipe from the book or the shelf offers `u` only at the bench, and while one `u` would bring back the recipe that it replaced. It goes once that has been done.
 - The opening notice goes when I leave the loom.
+- A name that doesn't fit on the shelf loses its middle, and keeps at least its first 7 and last 7 characters. The shelf's word always shows whole. If wide characters leave no room for both, the entry runs onto another row.
 - The shelf lists a recipe's first 7 baths, and says how many more there are. The bench has them all.
 - The shelf says how many of a recipe's bundles are slid, if any are.
 - A color is strong if the greatest and least of its red, green and blue are 48 or more apart. With 256 colors, a strong one is never gray, and keeps its hue to within 30 degrees. One dye alone, which is a single dip on plain cotton or a bath's dot, keeps it to within 20.

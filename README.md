@@ -17,7 +17,7 @@ Tab goes from room to room, `-` and `+` set the loom's pace, `s` saves a length,
 - **Dye bench.** Each column of the frame is a bundle, and each row is a stretch of it. The cursor's cell lies between ▶ and ◀. Space ties or unties a cell for the chosen bath, and Shift with an arrow drags that along. `a` adds a bath, `[` and `]` choose one, and `d` changes its dye. `f` and `g` fold the warp across and along. `p` leafs through a pattern book, `u` undoes, and Enter sends the warp to the loom.
 - **Painting.** At the bench, `v` switches between tying and painting. While you paint, the frame shows each cell's finished color, and the baths and bindings are worked out for you. A cell's *dips* are the dyes that reach it, in order, and the brush is such a list, which starts as plain cotton. `b` opens a palette, where the arrows move, Enter takes a swatch and Esc keeps the old brush. `e` picks up the dips of the cursor's cell. Space paints that cell, Shift with an arrow paints as you move, and `o` fills the patch of joined cells that have the same dips. A stroke uses the baths that are there, adds as few as it can, and removes any that are tied everywhere. One `u` undoes all of that, and the result is an ordinary recipe.
 - **Sliding.** While you tie or paint, `z` slides the cursor's bundle one pick down the cloth and `Z` one pick up, as far as 4 either way. Its four threads all move the same way, whatever the folds, and the frame stays as it is. The preview shows the slides, and the line below it gives the cursor's. Each press is a step to undo, and slides are sent and saved with the recipe. On the loom, a thread creeps from its slid place, but never so far that its pattern leaves the length.
-- **Shelf.** Every finished length comes here. `s` saves it with its recipe as a JSON file, and Enter takes the recipe back to the bench.
+- **Shelf.** Every finished length comes here. `s` saves it with its recipe as a JSON file, and Enter takes the recipe back to the bench. You may rename the files. A name that's too long loses its middle to "…", so names that differ only in the middle can look alike.
 
 For a first cloth of your own, press Tab, and `p` four times for a blank frame. Press Space and drag out a shape, which will stay white. Press `a` for a second bath, untie part of the shape to turn it pale blue, and press Enter.
 

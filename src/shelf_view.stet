@@ -1,6 +1,7 @@
 // The shelf's room: the finished lengths, with the chosen one unrolled beside its recipe.
+import unicode
 import extra/term_ui as ui
-import extra/tui { Run }
+import extra/tui { Run, display_width }
 import ./app { App }
 import ./cloth { Cloth, pick_count }
 import ./keys { is_typed, pressed_step, show_foot_hints }
@@ -11,6 +12,13 @@ import ./recipe { Recipe }
 const lines_per_length = pick_count / 2
 const lines_per_press = 6
 const listed_baths = 7
+
+// The list keeps a column for its scroll bar.
+const list_width = side_width - 1
+
+// A name that's shortened keeps at least this many characters at each end.
+const end_size = 7
+const name_width = 2 * end_size + 1
 
 pub fn show(edit app: App, ink: Ink) {
   ui.with_size((_, height) => {
@@ -55,11 +63,35 @@ fn show_list(edit app: App) {
   lengths = app.shelf.lengths
   selected = ui.list("lengths", lengths.size, app.shelf.selected, takes_focus: false, index => {
     length = lengths[index]
-    name = length.saved_as else "unsaved {index + 1}"
-    ui.label("{name.pad_end(15)} {length.cloth.character()}")
+    show_entry(length.saved_as else "unsaved {index + 1}", length.cloth.character())
   })
 
   app.shelf.select(selected)
+}
+
+fn show_entry(name: Str, word: Str) {
+  room = list_width - 1 - word.size
+
+  // A tab's width would depend on what's cut before it.
+  shown = shortened(name.replace("\t", " "), room)
+  width = display_width(shown)
+  entry = "{shown}{" ".repeat(max(name_width - width, 0))} {word}"
+
+  // In wide characters, even a name's two ends can need a second row.
+  if width <= room { ui.label(entry) } else { ui.text(entry) }
+}
+
+// Takes characters from the middle until the name fits in this many columns, or just its ends are
+// left.
+fn shortened(name: Str, columns: Int) -> Text {
+  chars = unicode.graphemes(name).list()
+  var text = copy name, kept = min(chars.size, columns)
+  while display_width(text) > columns and kept > 2 * end_size {
+    kept -= 1
+    text = chars[..kept - kept / 2].join("") + "…" + chars.last_items(kept / 2).join("")
+  }
+
+  text
 }
 
 fn show_recipe(recipe: Recipe, ink: Ink) {

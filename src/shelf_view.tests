@@ -217,7 +217,8 @@ fn with_names(names: [Str], cloth: Cloth) -> Player {
 
 // Returns the rows of the shelf's list, with single spaces and no scroll bar.
 fn Player.listed(edit self) -> List<Text> {
-  side = @screen().lines()[1..].map(line => line.cut_text("▀").0.words().list().join(" "))
+  screen = @screen().replace("┃", " ")
+  side = screen.lines()[1..].map(line => line.cut_text("▀").0.words().list().join(" "))
   heading = side.find("Recipe") else panic("there's no recipe")
   side[..heading].filter(row => not row.is_empty())
 }
@@ -263,3 +264,12 @@ test "a name of any length and letters keeps both of its ends, and the word show
 }
 
 fn unspaced(chars: [Str]) -> Text { chars.join("").replace("\t", "") }
+
+test "the chosen length is in sight among names that take two rows" {
+  names = List.filled_by(9, number => "青い矢じりの長いマフラーその一二三四五{number}")
+  var player = with_names(names.map(name => name[..]), strayed(0))
+  for number in reverse 0..9 {
+    expect player.listed().any(row => row.ends_with("{number} feathered"))
+    _ = player.press("k")
+  }
+}
