@@ -273,3 +273,16 @@ test "the chosen length is in sight among names that take two rows" {
     _ = player.press("k")
   }
 }
+
+test "the shelf starts in alphabetical order, and new lengths follow at the end" {
+  var player =
+    with_names(["zig", "scarf 10", "length-1000", "Scarf 2", "length-999", "apple"], strayed(24))
+  at_start =
+    ["apple", "length-999", "length-1000", "Scarf 2", "scarf 10", "zig"].map(name => "{name} misty")
+  expect player.listed() == at_start
+
+  player.finish_length()
+  expect player.listed()[..6] == at_start and player.listed()[6].starts_with("unsaved 7")
+  _ = player.press("js")
+  expect player.listed()[..6] == at_start and player.listed()[6].starts_with("length-001")
+}
