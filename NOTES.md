@@ -39,7 +39,8 @@
 - If the disk fails at the very end of a save, the program says "Not saved" and leaves the doubtful file alone, so trying again may make a second copy.
 - A saved file has no checksum, so it can be edited by hand. One that gives no slides has none, and one with a slide beyond 4 picks is reported and left alone.
 - A file's picks say where each thread lay, slide included. So editing a slide by hand changes the recipe, and moves nothing in that length.
-- The shelf starts with every .json file in the folder. If the folder is there but can't be listed, the program exits with 1.
+- The shelf starts with every .json file in the folder, in alphabetical order. Case and accents are ignored, numbers are compared by value, and ties go by exact spelling. Lengths that are finished later follow at the end, and saving one doesn't move it.
+- If the folder is there but can't be listed, the program exits with 1.
 - The shelf calls a length feathered, blurred, misty or wild, by how far its threads strayed from their slid places on average.
 - `q` asks first if there's an unsaved length, or a recipe of your own that hasn't been woven. That includes one that a recipe from the book or the shelf has replaced on the bench, but not an earlier draft that you went on to edit.
 - `q` doesn't read saved files back, so it doesn't ask about one that was removed or damaged while the program ran.

@@ -17,7 +17,7 @@ Tab goes from room to room, `-` and `+` set the loom's pace, `s` saves a length,
 - **Dye bench.** Each column of the frame is a bundle, and each row is a stretch of it. The cursor's cell lies between ▶ and ◀. Space ties or unties a cell for the chosen bath, and Shift with an arrow drags that along. `a` adds a bath, `[` and `]` choose one, and `d` changes its dye. `f` and `g` fold the warp across and along. `p` leafs through a pattern book, `u` undoes, and Enter sends the warp to the loom.
 - **Painting.** At the bench, `v` switches between tying and painting. While you paint, the frame shows each cell's finished color, and the baths and bindings are worked out for you. A cell's *dips* are the dyes that reach it, in order, and the brush is such a list, which starts as plain cotton. `b` opens a palette, where the arrows move, Enter takes a swatch and Esc keeps the old brush. `e` picks up the dips of the cursor's cell. Space paints that cell, Shift with an arrow paints as you move, and `o` fills the patch of joined cells that have the same dips. A stroke uses the baths that are there, adds as few as it can, and removes any that are tied everywhere. One `u` undoes all of that, and the result is an ordinary recipe.
 - **Sliding.** While you tie or paint, `z` slides the cursor's bundle one pick down the cloth and `Z` one pick up, as far as 4 either way. Its four threads all move the same way, whatever the folds, and the frame stays as it is. The preview shows the slides, and the line below it gives the cursor's. Each press is a step to undo, and slides are sent and saved with the recipe. On the loom, a thread creeps from its slid place, but never so far that its pattern leaves the length.
-- **Shelf.** Every finished length comes here. `s` saves it with its recipe as a JSON file, and Enter takes the recipe back to the bench. You may rename the files. A name that's too long loses its middle to "…", so names that differ only in the middle can look alike.
+- **Shelf.** It starts with the saved lengths in alphabetical order, and every finished length comes here after them. `s` saves it with its recipe as a JSON file, and Enter takes the recipe back to the bench. You may rename the files. A name that's too long loses its middle to "…", so names that differ only in the middle can look alike.
 
 For a first cloth of your own, press Tab, and `p` four times for a blank frame. Press Space and drag out a shape, which will stay white. Press `a` for a second bath, untie part of the shape to turn it pale blue, and press Enter.
 
@@ -38,7 +38,7 @@ No proof reaches the screen or the keys. So what's drawn, and that each key does
 - **Weaving.** A thread starts from its slid place, and at each pick it creeps toward where its own tension pulls it. The picks already woven stay as they were. From a length's first pick until its weight is first uneven, a thread lies within three quarters of a pick of its slid place. Tension drifts without warning, so even a well-tended thread can stray further. How it drifts is only tested.
 - **Weights.** Changing a weight changes the pull on no threads but its own, and more stones pull those further, as far as the plain margin at the length's end allows. A weight that's uneven can always be moved a stone nearer to even. The loom never moves a stone by itself, even between lengths.
 - **From bench to shelf.** The loom weaves the warps in the order that they were sent, each with the recipe that it was sent with. Every finished length goes to the shelf, which never changes or drops one. That nothing else in the program disturbs the loom or the shelf, and that a length's own recipe is what goes back to the bench, are only tested.
-- **Saving.** A saved length reads back exactly, with its recipe. It's marked as saved only once the save has succeeded. If you save it again, its file is read back, and if that no longer holds it, it's written anew. The program only reads files and creates new ones, so it never replaces or removes one. Naming the files, and finding them at the next start, are only tested.
+- **Saving.** A saved length reads back exactly, with its recipe. It's marked as saved only once the save has succeeded. If you save it again, its file is read back, and if that no longer holds it, it's written anew. The program only reads files and creates new ones, so it never replaces or removes one. Naming the files, and finding and ordering them at the next start, are only tested.
 - **Quitting.** Just two things count as work that quitting would lose. One is a length that isn't marked as saved. The other is a recipe that's in neither the book nor the shelf, whether it's on the bench, was replaced there by another, is waiting or is on the loom. The mark is trusted, so a file that has gone since it was saved isn't noticed.
 
 ## What's only tested

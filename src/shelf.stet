@@ -1,4 +1,4 @@
-// The shelf, which has every length that has come off the loom, the oldest first.
+// The shelf, which has the lengths that were saved before, and then each that comes off the loom.
 import ./cloth { Cloth }
 import ./storage
 

@@ -2,6 +2,7 @@
 import io
 import json
 import ./cloth { Cloth }
+import ./name_order
 
 const extension = ".json"
 
@@ -57,10 +58,8 @@ pub fn holds(folder: Path, name: Str, cloth: Cloth) -> Bool {
 pub fn load(folder: Path) -> Contents {
   files = io.list_names(folder) catch io.Error { reason: :missing, .. } { return Contents {} }
   var contents = Contents {}
-
-  // Shorter names come first, which puts length-999 before length-1000.
-  for file in files.sorted_by(file => file.size) {
-    name = file.strip_suffix(extension) else continue
+  for name in name_order.sorted(files.filter_map(file => file.strip_suffix(extension))) {
+    file = name + extension
     cloth = decode(io.read("{folder}/{file}")) catch e {
       contents.problems.push(match e {
         io.Error(problem) => "{problem}"
