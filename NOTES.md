@@ -1,7 +1,7 @@
 # Notes
 
 ## Open questions
-- May a slid thread creep as far as an unslid one? A slide of 4 picks and a creep of 6 would push colors off the end of a length, against rule 2. So here the two together stop at the 6-pick margin, and a thread that's slid 4 down can creep only 2 further down.
+- Should a length that's finished while the last one's notice is up start that notice again? Only a racing loom finishes two within 6 seconds, and then the notice would hide the hints for good. So here it doesn't.
 
 ## Rules that must always hold
 1. A stretch of thread takes color only from the baths in which I left it unbound, in the order that I chose.
@@ -19,7 +19,7 @@
 13. What's done for 256 colors changes no length's look with 24-bit color or in shades, and no saved file.
 
 ## Other rules
-- A warp has 48 threads in 12 bundles, and a length has 108 picks, of which 6 at each end are plain cotton. A thread never shifts further than that margin, by its slide and its creep together.
+- A warp has 48 threads in 12 bundles, and a length has 108 picks, of which 6 at each end are plain cotton. A thread never shifts further than that margin, by its slide and its creep together. So one that's slid 4 down can creep only 2 further down, even though that can earn its length a milder word.
 - A slide belongs to a bundle, and moves all four of its threads the same way along their whole length, whatever the folds. Only `z` and `Z` change one, and a press beyond 4 picks leaves nothing to undo. The book's recipes have none.
 - A thread starts from its slid place, and even tension holds it within three quarters of a pick of there.
 - The preview's marks follow the cursor's cell as it slides. The preview reaches into a margin only as far as a bundle is slid into it.
@@ -39,14 +39,14 @@
 - If the disk fails at the very end of a save, the program says "Not saved" and leaves the doubtful file alone, so trying again may make a second copy.
 - A saved file has no checksum, so it can be edited by hand. One that gives no slides has none, and one with a slide beyond 4 picks is reported and left alone.
 - A file's picks say where each thread lay, slide included. So editing a slide by hand changes the recipe, and moves nothing in that length.
-- The shelf starts with every .json file in the folder, in alphabetical order. Case and accents are ignored, numbers are compared by value, and ties go by exact spelling. Lengths that are finished later follow at the end, and saving one doesn't move it.
+- The shelf starts with every .json file in the folder, in alphabetical order. Case and accents are ignored, numbers are compared by value, and ties go by exact spelling. The last of them is chosen. Lengths that are finished later follow at the end, and saving one doesn't move it.
 - If the folder is there but can't be listed, the program exits with 1.
 - The shelf calls a length feathered, blurred, misty or wild, by how far its threads strayed from their slid places on average.
 - `q` asks first if there's an unsaved length, or a recipe of your own that hasn't been woven. That includes one that a recipe from the book or the shelf has replaced on the bench, but not an earlier draft that you went on to edit.
 - `q` doesn't read saved files back, so it doesn't ask about one that was removed or damaged while the program ran.
 - Ctrl-C, a signal or a closed terminal ends the program at once, and unsaved work is lost.
 - A notice stays for 6 seconds from the key or event that raised it, even if it repeats the one that's up, unless a key raises another. Its time runs while it's hidden, as by a terminal that's too small, and a change of wording doesn't start it again.
-- A finished length isn't announced over another notice, even one of the length before. So a racing loom doesn't hide the hints for good.
+- A finished length isn't announced over another notice, even one of the length before.
 - The notice of a recipe from the book or the shelf offers `u` only at the bench, and while one `u` would bring back the recipe that it replaced. It goes once that has been done.
 - The opening notice goes when I leave the loom.
 - A name that doesn't fit on the shelf loses its middle, and keeps at least its first 7 and last 7 characters. The shelf's word always shows whole. If wide characters leave no room for both, the entry runs onto another row.

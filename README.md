@@ -45,7 +45,8 @@ No proof reaches the screen or the keys. So what's drawn, and that each key does
 As well as what's named above:
 - **The screen.** Tests read the colors back, cell by cell, from the loom at every pick, the tying frame at every bath, the painting frame, all 91 swatches, the preview under every pair of folds and with slides, and the shelf as it unrolls and after a restart. They also try each room in shades, with a grain, and at widths from 78 to 135. With 256 colors, they compare each cell of each room with its 24-bit color.
 - **The bench's other edits,** and that no key gets past the palette.
-- **Notices:** that a key does what a notice offers it for, for as long as the notice is up.
+- **Notices:** that each stays for 6 seconds from what raised it, that a key does what a notice offers it for, for as long as it's offered, and that notices and the foot's hints are hidden behind every dialog.
+- **The shelf's list:** its order, and that a name of any length keeps its ends and the shelf's word.
 - **The disk:** several saves at once, a failing disk, files that are removed, renamed or damaged while the program runs, a power cut at each step of a save, and that a file from before there were slides keeps its colors.
 
 ## What's checked as it runs
