@@ -88,4 +88,11 @@ fn main() {
     ("u", "bath 1 of 2999"),
     ("zzzzzz", "bundle 1 is slid 4 down"),
   ])
+
+  // Names as long as a file's can be go by their numbers, so the shelf opens at the highest.
+  for number in 1..=1000 {
+    io.save("cloth/Zigzags {"and ".repeat(57)}scarf {number}.json", saved, durable: false)
+  }
+
+  play([("\t\t", "Zigzags"), ("", "rf 1000 "), ("\x1b[H", "length-001")])
 }
