@@ -11,10 +11,10 @@ It needs a terminal of at least 80 by 22, and looks best in 24-bit color. At 132
 With 256 colors, a strong color keeps its hue to within 30 degrees, or 20 for one dye alone, and plain cotton and the nine dyes all differ. But some mixes must look alike: the palette's 91 swatches share 35 colors, and a dull mix may be gray. With 16 colors or none, cloth is drawn in just five shades, so many colors look alike, such as indigo and madder. A swatch's name still tells it apart, and a length is always saved in its true colors.
 
 ## Playing
-Tab goes from room to room, `-` and `+` set the loom's pace, `s` saves a length, `?` lists every key and `q` quits. `h`, `j`, `k` and `l` work as arrows.
+Tab goes from room to room, `-` and `+` set the loom's pace, `s` saves the length that was finished last, `?` lists every key and `q` quits. `h`, `j`, `k` and `l` work as arrows.
 
 - **Loom.** Eight weights hold six threads each, and the threads keep going slack or tight. Choose a weight with ← and → or `1` to `8`. Then ↑ adds a stone and ↓ takes one off. Keep them even for a fine feathered edge, or pull them out on purpose.
-- **Dye bench.** Each column of the frame is a bundle, and each row is a stretch of it. The cursor's cell lies between ▶ and ◀. Space ties or unties a cell for the chosen bath, and Shift with an arrow drags that along. `a` adds a bath, `[` and `]` choose one, and `d` changes its dye. `f` and `g` fold the warp across and along. `p` leafs through a pattern book, `u` undoes, and Enter sends the warp to the loom.
+- **Dye bench.** Each column of the frame is a bundle, and each row is a stretch of it. A warp has 48 threads in 12 bundles, and a length has 108 picks. The cursor's cell lies between ▶ and ◀. Space ties or unties a cell for the chosen bath, and Shift with an arrow drags that along. `a` adds a bath, `[` and `]` choose one, and `d` changes its dye. `f` and `g` fold the warp across and along. `p` leafs through a pattern book, `u` undoes, and Enter sends the warp to the loom.
 - **Painting.** At the bench, `v` switches between tying and painting. While you paint, the frame shows each cell's finished color, and the baths and bindings are worked out for you. A cell's *dips* are the dyes that reach it, in order, and the brush is such a list, which starts as plain cotton. `b` opens a palette, where the arrows move, Enter takes a swatch and Esc keeps the old brush. `e` picks up the dips of the cursor's cell. Space paints that cell, Shift with an arrow paints as you move, and `o` fills the patch of joined cells that have the same dips. A stroke uses the baths that are there, adds as few as it can, and removes any that are tied everywhere. One `u` undoes all of that, and the result is an ordinary recipe.
 - **Sliding.** While you tie or paint, `z` slides the cursor's bundle one pick down the cloth and `Z` one pick up, as far as 4 either way. Its four threads all move the same way, whatever the folds, and the frame stays as it is. The preview shows the slides, and the line below it gives the cursor's. Each press is a step to undo, and slides are sent and saved with the recipe. On the loom, a thread creeps from its slid place, but never so far that its pattern leaves the length.
 - **Shelf.** It starts with the saved lengths in alphabetical order, and every finished length comes here after them. `s` saves it with its recipe as a JSON file, and Enter takes the recipe back to the bench. You may rename the files. A name that's too long loses its middle to "…", so names that differ only in the middle can look alike.
