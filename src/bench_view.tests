@@ -1,18 +1,12 @@
 import system { FakeDisk }
 import ./dye { Color, undyed }
 import ./fold { Fold }
-import ./player { Glyph, Player, exact, from_screen, picks_in, speckled }
+import ./player {
+  Glyph, Player, at_bench, exact, from_screen, picks_in, smallest, speckled, to_cell,
+}
 import ./recipe { Bath, Recipe, dips_at }
 
 with Fs, Disk, FileInfo, FileControl = FakeDisk.new()
-
-// Puts a recipe on the bench, and moves the cursor to a cell by the keys.
-fn at_bench(recipe: Recipe, cursor: (Cell, Cell), ink: Ink, size: (Int, Int)) -> Player {
-  var player = Player(ink, size)
-  player.app.bench.apply(:start_from(recipe))
-  _ = player.press("\t" + "l".repeat(cursor.0) + "j".repeat(cursor.1))
-  player
-}
 
 // The spec's first rule, written out apart from the code that the views call.
 fn dyed(baths: [Bath], bundle: Cell, stretch: Cell) -> Color {
@@ -52,7 +46,7 @@ fn expect_true_frame(edit player: Player, baths: [Bath], cursor: (Cell, Cell)) {
 }
 
 test "the cursor's two pointers stand out beside any cell, and the frame has no others" {
-  var player = at_bench(speckled(), (0, 0), each(exact, :shades), (80, 22))
+  var player = at_bench("", each(exact, :shades), smallest, speckled())
   _ = player.press(each("", "v"))
   for stretch in 0..12 {
     for bundle in 0..12 {
@@ -76,7 +70,7 @@ test "the cursor's two pointers stand out beside any cell, and the frame has no 
 test "a cell shows its binding, and only the dyes that have reached it by the chosen bath" {
   cursor: (Cell, Cell) = each((0, 0), (2, 9), (11, 4))
   recipe = speckled()
-  var player = at_bench(recipe, cursor, each(exact, :shades), (80, 22))
+  var player = at_bench(to_cell(cursor), each(exact, :shades), smallest, recipe)
   for count in 1..=recipe.baths.size {
     expect_true_frame(edit player, recipe.baths[..count], cursor)
     expect player.screen().contains("Tied for {recipe.baths[count - 1].dye.name}")
@@ -87,7 +81,7 @@ test "a cell shows its binding, and only the dyes that have reached it by the ch
 test "while painting, the frame says so, and shows each cell after all the baths" {
   cursor: (Cell, Cell) = each((0, 0), (2, 9), (11, 4))
   baths = speckled().baths
-  var player = at_bench(speckled(), cursor, each(exact, :color(4), :shades), (80, 22))
+  var player = at_bench(to_cell(cursor), each(exact, :color(4), :shades), smallest, speckled())
   expect player.screen().contains(" v paint in colors ")
   screen = player.press("v]")
   expect screen.contains("╭ Painting ") and screen.contains("v tie by hand")
@@ -125,7 +119,7 @@ fn unfolded(recipe: Recipe, first: Int, count: Size) -> List<List<Color>> {
 }
 
 fn expect_true_preview(recipe: Recipe, cursor: (Cell, Cell), height: Int) {
-  var player = at_bench(recipe, cursor, exact, (80, height))
+  var player = at_bench(to_cell(cursor), exact, (80, height), recipe)
 
   // This is the preview, with its marks along the top and down the left.
   lines = player.glyphs()[1..height - 3].map(line => copy line[29..78])
@@ -169,7 +163,7 @@ test "the preview shows the ends of bundles that are slid into the margins" {
 }
 
 test "a short preview holds still while a cell that's in sight slides" {
-  var player = at_bench(speckled(), (0, 5), exact, (80, 22))
+  var player = at_bench(to_cell((0, 5)), exact, smallest, speckled())
   neighbor = picks_in(player.glyphs()).map(row => row[1])
   for key in "ZZZZzzzzzzzz".chars {
     _ = player.press("{key}")
@@ -185,8 +179,7 @@ test "the preview is true to any recipe" (recipe: Recipe, cursor: (Cell, Cell), 
 
 // Returns the recipe that goes to the loom after these keys, which start at the second of 5 baths.
 fn sent_after(keys: Str) -> Recipe {
-  var player = at_bench(speckled(), (0, 0), :shades, (80, 24))
-  _ = player.press("]{keys}\r")
+  player = at_bench("]{keys}\r", recipe: speckled())
   player.app.loom.waiting[0]
 }
 
@@ -234,7 +227,7 @@ test "f folds across, and g along" {
 
 test "the list of baths gives each its own number and dye as it scrolls" {
   baths = speckled().baths
-  var player = at_bench(speckled(), (0, 0), exact, (80, 22))
+  var player = at_bench("", exact, smallest, speckled())
   for index, bath in baths {
     line = player.screen()
         .lines()

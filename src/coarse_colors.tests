@@ -4,7 +4,7 @@ import extra/tui { Run, Style }
 import ./cloth { pick_count }
 import ./dye { Color, Dye, rgb, undyed }
 import ./picture { ink_for, solid, wood }
-import ./player { Player, back_tab, exact, from_screen, picks_in, speckled }
+import ./player { Player, at_bench, back_tab, exact, from_screen, picks_in, speckled, to_blank }
 import ./recipe { Bath }
 import ./storage
 
@@ -62,8 +62,7 @@ fn Player.pointed_at(edit self) -> Color {
 }
 
 fn swatch_after(keys: Str) -> Color {
-  var player = Player(coarse)
-  _ = player.press("\tvb{keys}")
+  var player = at_bench("vb{keys}", coarse)
   player.pointed_at()
 }
 
@@ -97,8 +96,7 @@ fn Player.expect_cloth(edit self, color: Color, ends: Size) {
 }
 
 test "madder is the same red from its swatch to the shelf, and is saved in its true color" {
-  var player = Player(coarse)
-  _ = player.press("\tppppvbjjjjj")
+  var player = at_bench("{to_blank}vbjjjjj", coarse)
   red = player.pointed_at()
   expect has_hue(red, 4.0, 20.0)
 

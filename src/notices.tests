@@ -3,7 +3,7 @@ import random
 import system { FakeDisk }
 import ./app { App }
 import ./cloth { pick_count }
-import ./player { Player, back_tab, escape }
+import ./player { Player, at_bench, back_tab, escape, home_key }
 import ./storage
 
 with Fs, Disk, FileInfo, FileControl = FakeDisk.new()
@@ -26,8 +26,7 @@ test "a save that fails again is reported for another 6 seconds" {
 }
 
 test "so is having nothing to undo" {
-  var player = Player()
-  _ = player.press("\tu")
+  var player = at_bench("u")
   player.wait(3s)
   _ = player.press("u")
   player.expect_for_six_seconds("There's nothing to undo.")
@@ -74,8 +73,7 @@ test "with no notice up, the quit question hides the hint for s" {
 }
 
 test "the help hides the offer of u, which works again once it's closed" {
-  var player = Player(size: (80, 30))
-  _ = player.press("\t ")
+  var player = at_bench(" ", size: (80, 30))
   tied = player.app.bench.draft
   expect not player.press("p?").contains("u to go back") and player.is_foot_blank()
   player.wait(1s)
@@ -85,8 +83,7 @@ test "the help hides the offer of u, which works again once it's closed" {
 }
 
 test "a notice's time runs out behind the help" {
-  var player = Player(size: (80, 30))
-  _ = player.press("\t p?")
+  var player = at_bench(" p?", size: (80, 30))
   player.wait(7s)
   expect not player.press(escape).contains("pattern book") and not player.has_notice()
 }
@@ -121,8 +118,7 @@ test "a report of files that were left off the shelf follows me from the loom" {
 }
 
 test "away from the bench a notice drops its offer of u, which returns if I do" {
-  var player = Player()
-  _ = player.press("\t ")
+  var player = at_bench(" ")
   tied = player.app.bench.draft
   _ = player.press("p")
   for is_at_bench in [false, false, true] {
@@ -152,7 +148,7 @@ table Act      | keys: Str {
   enter        | "\r"
   faster       | "++"
   slower       | "--"
-  oldest       | "\x1b[H"
+  oldest       | home_key
   last_pick    | ""
   small_or_not | ""
 }

@@ -2,24 +2,18 @@
 import system { FakeDisk }
 import ./dye { Color, Dye, rgb, undyed }
 import ./patterns { Pattern }
-import ./player { Player, back_tab, exact, from_screen, right, shift_right }
+import ./player {
+  Player, at_bench, back_tab, exact, from_screen, right, shift_left, shift_right, smallest,
+  to_blank,
+}
 import ./recipe { Recipe, dips_at }
 import ./storage
 import ./warp { Warp }
 
 with Fs, Disk, FileInfo, FileControl = FakeDisk.new()
 
-const shift_left = "\x1b[1;2D"
 const green = rgb(99, 149, 100)
 const indigo = rgb(32, 58, 120)
-
-fn lozenges(keys: Str) -> Player {
-  var player = Player(exact, (80, 22))
-  _ = player.press("\t{keys}")
-  player
-}
-
-fn blank(keys: Str) -> Player { lozenges("pppp{keys}") }
 
 fn tally(recipe: Recipe) -> Text {
   recipe.baths.map(bath => "{bath.dye.name} {bath.bound_count()}").join(", ")
@@ -37,7 +31,7 @@ fn Player.cells(edit self) -> List<Color> {
 }
 
 test "a green cell on indigo gets two new baths, and each u undoes a whole stroke" {
-  var player = blank("v")
+  var player = at_bench("{to_blank}v", exact, smallest)
   player.choose("weld then woad")
   expect player.app.loom.waiting.is_empty()
   expect player.baths_after(" ") == "indigo 1, weld 143, woad 143"
@@ -53,7 +47,7 @@ test "a green cell on indigo gets two new baths, and each u undoes a whole strok
 }
 
 test "new baths go before the next old one that the brush uses, or else at the end" {
-  var player = blank("v")
+  var player = at_bench("{to_blank}v", exact, smallest)
   player.choose("weld then indigo")
   expect player.baths_after(" ") == "weld 143, indigo 0" and player.screen().contains("bath 2 of 2")
   expect player.cells()[0] == rgb(32, 52, 59)
@@ -64,14 +58,14 @@ test "new baths go before the next old one that the brush uses, or else at the e
 }
 
 test "given a choice, the first dip takes the old bath" {
-  var player = lozenges("v")
+  var player = at_bench("v", exact, smallest)
   expect player.baths_after("") == "weld 98, madder 114, indigo 76"
   player.choose("indigo then weld")
   expect player.baths_after(" ") == "weld 99, madder 114, indigo 75, weld 143"
 }
 
 test "o turns one indigo band red, and leaves the other indigo cells" {
-  var player = lozenges("v{right}{right}e{right}{right}")
+  var player = at_bench("v{right}{right}e{right}{right}", exact, smallest)
   expect player.screen().contains("] weld then madder")
   before = player.cells()
   red = before[2]
@@ -86,14 +80,14 @@ test "o turns one indigo band red, and leaves the other indigo cells" {
 }
 
 test "plain cotton all over keeps one bath, which goes once there's another" {
-  var player = blank("v")
+  var player = at_bench("{to_blank}v", exact, smallest)
   expect player.baths_after("o") == "indigo 144" and player.cells() == List.filled(144, undyed)
   player.choose("madder")
   expect player.baths_after(" ") == "madder 143"
 }
 
 test "a cell that has the brush's dips from a later bath is left alone, with nothing to undo" {
-  var player = blank("")
+  var player = at_bench(to_blank, exact, smallest)
   expect player.baths_after("aD[ ") == "indigo 1, indigo 0"
   before = player.app.bench.draft
   _ = player.press("v")
@@ -104,7 +98,7 @@ test "a cell that has the brush's dips from a later bath is left alone, with not
 }
 
 test "a painted recipe is asked about, woven as it was sent, saved, and there after a restart" {
-  var player = blank("v")
+  var player = at_bench("{to_blank}v", exact, smallest)
   player.choose("weld then woad")
   expect player.press(" q").contains("a recipe that hasn't been woven yet")
   expect player.baths_after("n\r{shift_right}") == "indigo 2, weld 142, woad 142"
@@ -132,7 +126,7 @@ test "whatever keys come between, a stroke gives the brush's dips, and u takes i
     " ", "o", "L", "J", "e", "bj\r", "bjl\r", "l", "k", "a", "x", "d", "i", "<", "]", "p", "u",
     "v v",
   ]
-  var player = lozenges("v")
+  var player = at_bench("v", exact, smallest)
   for choice in choices {
     key = keys[choice % keys.size]
     before = player.app.bench

@@ -1,14 +1,10 @@
 import system { FakeDisk }
 import ./dye { Color, undyed }
-import ./player { Player, down, escape, exact, left, right, up }
+import ./player {
+  Player, at_bench, down, escape, exact, left, right, shift_down, smallest, to_blank, up,
+}
 
 with Fs, Disk, FileInfo, FileControl = FakeDisk.new()
-
-fn painting(ink: Ink = :shades) -> Player {
-  var player = Player(ink, (80, 22))
-  _ = player.press("\tv")
-  player
-}
 
 // Expects a block of this color between the brackets after `title`, and then just this name.
 fn Player.expect_named(edit self, title: Str, name: Str, color: Color) {
@@ -37,7 +33,7 @@ fn Player.expect_swatch(edit self, dips: [Dye], name: Str, color: Color) {
 }
 
 test "at 80 by 22, the arrows reach all 91 swatches, and each is shown, named and taken" {
-  var player = painting(each(exact, :shades))
+  var player = at_bench("v", each(exact, :shades), smallest)
 
   // Even the darkest are in sight. The current one has its brackets beside its name.
   expect player.press("b").count("[") == 91
@@ -59,21 +55,21 @@ test "at 80 by 22, the arrows reach all 91 swatches, and each is shown, named an
 }
 
 test "Esc keeps the old brush" {
-  var player = painting()
+  var player = at_bench("v", size: smallest)
   expect player.press("llebjl").contains("Palette")
   expect not player.press(escape).contains("Palette")
   expect player.app.bench.brush == [:weld, :madder]
 }
 
 test "while the palette is open, the loom keeps weaving, and no key reaches the bench" {
-  var player = painting()
+  var player = at_bench("v", size: smallest)
   _ = player.press(" b")
   before = player.app.bench
   for key in u8(' ')..=u8('~') {
     expect player.press("{Char(key)}").contains("Palette") and player.app.bench == before
   }
 
-  _ = player.press("\t{up}{left}\x1b[1;2B")
+  _ = player.press("\t{up}{left}{shift_down}")
   player.wait_for_picks(3)
   expect player.screen().contains("pick 39 of 108") and player.app.bench == before
 
@@ -83,7 +79,7 @@ test "while the palette is open, the loom keeps weaving, and no key reaches the 
 }
 
 test "while the palette is open, no hint or notice offers one of the bench's keys" {
-  var player = painting()
+  var player = at_bench("v", size: smallest)
   for (keys, is_offered) in [("p", true), ("b", false), (escape, true), ("b", false)] {
     screen = player.press(keys)
     expect screen.contains("u to go back") == is_offered
@@ -97,14 +93,14 @@ test "while the palette is open, no hint or notice offers one of the bench's key
 }
 
 test "b opens no palette while tying, or in another room" {
-  var player = painting()
+  var player = at_bench("v", size: smallest)
   _ = player.press(each("v", "\t", "\t\t") + "b")
   expect player.app.dialog is none and not player.screen().contains("Brush")
 }
 
 test "e picks up any number of dips, and as many are named as fit" {
-  var player = painting(exact)
-  _ = player.press("pppp{"a".repeat(11)}e")
+  var player = at_bench("v", exact, smallest)
+  _ = player.press("{to_blank}{"a".repeat(11)}e")
   dips = Dye.all + Dye.all[..3]
   expect player.app.bench.brush == dips
 
@@ -117,7 +113,7 @@ expect names([:weld, :woad, :iron], 16) == "weld, woad, iron"
 expect names([:weld, :woad, :iron], 15) == "weld +2 more"
 
 test "the palette can be drawn on a terminal of any size" {
-  var player = painting()
+  var player = at_bench("v", size: smallest)
   _ = player.press("bkh")
   player.session.resize((each(0, 5, 14, 20, 79, 200), each(0, 3, 21, 60)))
   _ = player.press("\r")

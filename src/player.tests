@@ -5,19 +5,34 @@ import extra/tui { Frame, Style }
 import ./app { App }
 import ./cloth { pick_count }
 import ./dye { Color, Dye, rgb }
-import ./fold { Fold }
+import ./fold { Cell, Fold }
+import ./patterns { Pattern }
 import ./picture { Ink, lightness, on_screen, shade }
 import ./recipe { Bath, Recipe, no_bindings }
 import ./storage
 import ./view
 
+// What a terminal sends for each key that isn't a character. Tab is "\t", and Enter is "\r".
 pub const up = "\x1b[A"
-pub const back_tab = "\x1b[Z"
-pub const left = "\x1b[D"
-pub const right = "\x1b[C"
 pub const down = "\x1b[B"
+pub const right = "\x1b[C"
+pub const left = "\x1b[D"
+pub const shift_down = "\x1b[1;2B"
 pub const shift_right = "\x1b[1;2C"
+pub const shift_left = "\x1b[1;2D"
+pub const home_key = "\x1b[H"
+pub const end_key = "\x1b[F"
+pub const back_tab = "\x1b[Z"
 pub const escape = "\x1b"
+pub const ctrl_c = "\x03"
+
+// At the bench, these leaf through the pattern book to its blank frame.
+pub const to_blank = "pppp"
+
+// Returns the keys that take the bench's cursor from where it starts to this bundle and stretch.
+pub fn to_cell(cell: (Cell, Cell)) -> Text { "l".repeat(cell.0) + "j".repeat(cell.1) }
+
+pub const smallest: (Int, Int) = (80, 22)
 
 pub data Player { app: App, session: ui.Session, ink: Ink }
 
@@ -31,6 +46,19 @@ pub fn Player.new(
 ) -> Player {
   var player = Player { app: App(1, saved), session: ui.Session(size), ink }
   _ = player.screen()
+  player
+}
+
+// Starts at the bench with this recipe on it, and then presses the keys.
+pub fn at_bench(
+  keys: Str = "",
+  ink: Ink = :shades,
+  size: (Int, Int) = (80, 24),
+  recipe: Recipe = Pattern.lozenges.recipe(),
+) -> Player {
+  var player = Player(ink, size)
+  player.app.bench.apply(:start_from(recipe))
+  _ = player.press("\t{keys}")
   player
 }
 

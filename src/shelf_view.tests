@@ -6,7 +6,7 @@ import extra/tui
 import ./cloth { Shift }
 import ./dye { Color }
 import ./loom { Loom }
-import ./player { Player, back_tab, exact, picks_in, speckled }
+import ./player { Player, back_tab, exact, picks_in, smallest, speckled }
 import ./storage
 
 with Fs, Disk, FileInfo, FileControl = FakeDisk.new()
@@ -210,7 +210,7 @@ fn strayed(shift: Shift) -> Cloth {
 // Starts at the shelf, with one length in the folder under each of these names.
 fn with_names(names: [Str], cloth: Cloth) -> Player {
   for name in names { Fs.write_file("cloth/{name}.json", json.encode(cloth)) }
-  var player = Player(exact, (80, 22), storage.load("cloth"))
+  var player = Player(exact, smallest, storage.load("cloth"))
   _ = player.press(back_tab)
   player
 }
@@ -245,7 +245,7 @@ test "a name of any length and letters keeps both of its ends, and the word show
     chars = List.filled_by(size, at => alphabet[at % alphabet.size])
     name = chars.join("")
     saved = storage.Contents { lengths: [storage.SavedLength { name, cloth }] }
-    var player = Player(exact, (80, 22), saved)
+    var player = Player(exact, smallest, saved)
     _ = player.press(back_tab)
 
     // Blanks and line breaks don't matter here.

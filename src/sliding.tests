@@ -2,18 +2,18 @@
 import system { FakeDisk }
 import ./dye { Color, undyed }
 import ./patterns { Pattern }
-import ./picture { Ink }
-import ./player { Player, back_tab, down, exact, picks_in, right, shift_right }
+import ./player {
+  Player, at_bench, back_tab, down, exact, picks_in, right, shift_right, smallest, to_blank,
+}
 import ./storage
 
 with Fs, Disk, FileInfo, FileControl = FakeDisk.new()
 
-// Ties the sixth row of a blank frame. By default, the terminal is tall enough for the whole warp.
-fn bar(ink: Ink = exact, height: Int = 60) -> Player {
-  var player = Player(ink, (80, height))
-  _ = player.press("\tpppp{down.repeat(5)} {shift_right.repeat(11)}{right}")
-  player
-}
+// These keys tie a bar across the sixth row of a blank frame.
+const tie_bar = "{to_blank}{down.repeat(5)} {shift_right.repeat(11)}{right}"
+
+// This terminal is tall enough for the whole warp.
+const tall: (Int, Int) = (80, 60)
 
 // Returns where a thread is white, apart from its two ends.
 fn bands(colors: [Color]) -> List<Int> {
@@ -41,7 +41,7 @@ fn expect_bands(edit player: Player, two_down: [Int], three_up: [Int]) {
 }
 
 test "z slides a bundle's four threads down in the preview, and the frame stays as it was" {
-  var player = bar()
+  var player = at_bench(tie_bar, exact, tall)
   frame = player.glyphs()[1..15].map(line => copy line[..27])
   expect_bands(edit player, [], [])
 
@@ -52,7 +52,7 @@ test "z slides a bundle's four threads down in the preview, and the frame stays 
 }
 
 test "Z slides a bundle up, and slides stay with their bundles under another fold" {
-  var player = bar()
+  var player = at_bench(tie_bar, exact, tall)
   expect player.press("zz{right}ZZZ").contains("bundle 2 is slid 3 up")
   expect_bands(edit player, [1, 24, 25, 48], [2, 23, 26, 47])
   expect player.press("f").contains("across: repeat × 2")
@@ -61,7 +61,7 @@ test "Z slides a bundle up, and slides stay with their bundles under another fol
 
 test "a slide stops at 4, and only the presses that moved it are steps to undo" {
   (key, way) = each(("z", "down"), ("Z", "up"))
-  var player = bar()
+  var player = at_bench(tie_bar, exact, tall)
   unslid = player.app.bench
   expect player.press(key.repeat(6)).contains("slid 4 {way}")
   expect player.press("u").contains("slid 3 {way}")
@@ -71,7 +71,7 @@ test "a slide stops at 4, and only the presses that moved it are steps to undo" 
 }
 
 test "painting keeps a slide, the book has none, and u brings it back" {
-  var player = bar()
+  var player = at_bench(tie_bar, exact, tall)
   _ = player.press("zzv")
   player.choose("madder")
   screen = player.press("o")
@@ -95,7 +95,7 @@ test "q asks about one of the book's recipes only while it's slid" {
 }
 
 test "on the smallest terminal, the bench gives the slide of whichever bundle the cursor is in" {
-  var player = bar(each(exact, :shades), 22)
+  var player = at_bench(tie_bar, each(exact, :shades), smallest)
   expect player.press(each("", "v") + "zzzz").contains("z Z bundle 1 is slid 4 down")
   expect player.press("h").contains("z Z bundle 12 isn't slid")
   expect player.press("Z").contains("z Z bundle 12 is slid 1 up")
@@ -123,7 +123,7 @@ fn Player.weave_evenly(edit self) {
 }
 
 test "slides are sent, held by even tension, shelved, saved and brought back" {
-  var player = bar()
+  var player = at_bench(tie_bar, exact, tall)
   _ = player.press("zzl".repeat(12) + "\rZ")
   player.finish_length()
   for _ in 0..108 { player.weave_evenly() }
@@ -135,7 +135,7 @@ test "slides are sent, held by even tension, shelved, saved and brought back" {
   screen = player.press("\ts")
   expect screen.contains("length-001      feathered") and screen.contains("12 bundles slid")
 
-  var later = Player(exact, (80, 60), storage.load("cloth"))
+  var later = Player(exact, tall, storage.load("cloth"))
   expect later.press(back_tab).contains("12 bundles slid")
   shown = picks_in(later.glyphs())
   expect shown.size == 108 and shown == picks_in(player.glyphs())
@@ -151,11 +151,11 @@ fn restarted_with(edit player: Player, edited: Str) -> Player {
   (head, some(tail)) =
     saved.cut_text(`,"slides":[0,0,0,0,0,0,0,0,0,0,0,0]`) else panic("it has no slides")
   Fs.write_file("cloth/length-001.json", head + edited + tail)
-  Player(exact, (80, 60), storage.load("cloth"))
+  Player(exact, tall, storage.load("cloth"))
 }
 
 test "a length from before there were slides looks the same, and comes to the bench with none" {
-  var player = Player(exact, (80, 60)), later = restarted_with(edit player, "")
+  var player = Player(exact, tall), later = restarted_with(edit player, "")
   expect not later.press("\tzz\t").contains("slid")
   shown = picks_in(later.glyphs())
   expect shown.size == 108 and shown == picks_in(player.glyphs())

@@ -1,6 +1,9 @@
 import system { FakeDisk }
 import ./dye { rgb }
-import ./player { Player, back_tab, exact, from_screen, left, picks_in, speckled, up }
+import ./player {
+  Player, at_bench, back_tab, end_key, exact, from_screen, left, picks_in, shift_down, smallest,
+  speckled, to_blank, up,
+}
 import ./storage
 
 with Fs, Disk, FileInfo, FileControl = FakeDisk.new()
@@ -23,7 +26,7 @@ test "the arrows and digits choose a weight and change its stones" {
 
 test "bindings are tied with Space, and dragged with Shift" {
   var player = Player()
-  screen = player.press("\tpppp l \x1b[1;2BL")
+  screen = player.press("\t{to_blank} l {shift_down}L")
   expect screen.contains("│╪╪╪╪││││") and screen.contains("│││╪▶╪█◀│")
   expect screen.contains("1. indigo    4 tied")
 }
@@ -35,8 +38,7 @@ test "the chosen bath stays in sight in a long sequence" {
 }
 
 test "what was sent is woven as it was, whatever happens at the bench afterward" {
-  var player = Player()
-  _ = player.press("\tpfd")
+  var player = at_bench("pfd")
   sent = player.app.bench.draft.recipe
   expect player.press("\r").contains("number 1 in line")
   _ = player.press("icax")
@@ -62,7 +64,7 @@ test "finished lengths go to the shelf, and don't disturb someone who's looking 
 test "a length's recipe goes back to the bench" {
   var player = Player()
   player.wait_for_picks(pick_count)
-  expect player.press("\tpppp\t\r").contains("bath 1 of 3")
+  expect player.press("\t{to_blank}\t\r").contains("bath 1 of 3")
   expect player.app.bench.draft.recipe == player.app.shelf.lengths[0].cloth.recipe
 }
 
@@ -169,7 +171,7 @@ test "the help fits on the screen, and the loom works on behind it" {
 }
 
 test "on the smallest terminal, the help shows every key" {
-  var player = Player(size: (80, 22))
+  var player = Player(size: smallest)
   screen = player.press("?")
   words = screen.words().list()
   expect not screen.contains("…") and screen.contains("Tied thread keeps its color")
@@ -237,8 +239,7 @@ test "a wide terminal shows the loom beside the bench" {
 }
 
 test "leafing through the pattern book leaves nothing to lose" {
-  var player = Player()
-  _ = player.press("\tppq")
+  var player = at_bench("ppq")
   expect player.session.has_quit()
 }
 
@@ -295,8 +296,7 @@ test "q asks about a recipe that one from the book or the shelf has replaced on 
 }
 
 test "q doesn't ask about the earlier drafts of a recipe that was woven and saved" {
-  var player = Player()
-  _ = player.press("\t puf\rp")
+  var player = at_bench(" puf\rp")
   for _ in 0..2 {
     player.finish_length()
     _ = player.press("s")
@@ -306,8 +306,7 @@ test "q doesn't ask about the earlier drafts of a recipe that was woven and save
 }
 
 test "u isn't offered as the way back from a recipe that was on the bench already" {
-  var player = Player()
-  _ = player.press("\t \r")
+  var player = at_bench(" \r")
   for _ in 0..2 { player.finish_length() }
   expect not player.press("\t\r").contains("Press u to go back")
 }
@@ -320,7 +319,7 @@ test "s isn't offered for a new length while it would save an older one" {
   expect player.screen().contains("A length has come off the loom")
   expect not player.screen().contains("where s saves it")
   expect player.screen().contains("press End and then s")
-  expect player.press("\x1b[Fs").contains("Saved as length-002")
+  expect player.press("{end_key}s").contains("Saved as length-002")
 }
 
 // These are the steps that bring up a notice, or change what its key would do.
@@ -363,7 +362,7 @@ test "for as long as a notice offers a key, that key does what the notice says" 
     _ = player.press(up)
     expect player.app.loom.tension.loads != loads and player.press("\t").contains("Tied for")
   } else if screen.contains("A length has come off") {
-    _ = player.press(if screen.contains("End and then s") { "\x1b[Fs" } else { "s" })
+    _ = player.press(if screen.contains("End and then s") { "{end_key}s" } else { "s" })
     expect player.app.shelf.lengths.last() is some(newest) and newest.saved_as is not none
   } else if screen.contains("+ hurries") {
     pick_time = player.app.pace.pick_time

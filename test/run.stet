@@ -6,6 +6,8 @@ import settings
 import tasks
 import extra/tui
 
+const home_key = "\x1b[H"
+
 // Plays the program's output on `screen`, which is a terminal emulator, until that shows `text`.
 fn wait_for(terminal: net.Conn, edit screen: tui.Pane, text: Str) {
   // The loom never stops drawing, so a limit on each read isn't enough.
@@ -94,5 +96,5 @@ fn main() {
     io.save("cloth/Zigzags {"and ".repeat(57)}scarf {number}.json", saved, durable: false)
   }
 
-  play([("\t\t", "Zigzags"), ("", "rf 1000 "), ("\x1b[H", "length-001")])
+  play([("\t\t", "Zigzags"), ("", "rf 1000 "), (home_key, "length-001")])
 }
