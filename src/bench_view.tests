@@ -1,9 +1,8 @@
 import system { FakeDisk }
 import ./dye { Color, undyed }
 import ./fold { Fold }
-import ./player {
-  Glyph, Player, at_bench, exact, from_screen, picks_in, smallest, speckled, to_cell,
-}
+import ./player { Glyph, Player, at_bench, exact, from_screen, picks_in, smallest, to_cell }
+import ./samples { speckled }
 import ./recipe { Bath, Recipe, dips_at }
 
 with Fs, Disk, FileInfo, FileControl = FakeDisk.new()

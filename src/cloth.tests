@@ -1,23 +1,17 @@
 import ./dye { Dye }
 import ./fold { Cell, Fold, cell_count }
 import ./recipe { Bath }
+import ./samples { pulled }
 
 // Each stretch is unbound in a bath of its own, so it differs from its neighbors.
-fn stripes() -> Recipe {
+fn stripes(slide: Slide = 0) -> Recipe {
   baths = List.filled_by(cell_count, stretch => {
     var bindings = [[true; cell_count]; cell_count]
     bindings[stretch] = [false; cell_count]
     Bath { dye: Dye.all[stretch % Dye.all.size], bindings }
   })
 
-  Recipe { across: :flat, along: :repeat_four, baths }
-}
-
-// Weaves a whole length, and pulls every thread by each of the shifts in turn, for `hold` picks.
-fn woven(pulls: [Shift], hold: Size, slide: Slide = 0) -> Cloth {
-  var cloth = Cloth(Recipe { ..stripes(), slides: [slide; cell_count] })
-  for pick in 0..pick_count { cloth.weave([pulls[pick / hold % pulls.size]; thread_count]) }
-  cloth
+  Recipe { across: :flat, along: :repeat_four, baths, slides: [slide; cell_count] }
 }
 
 fn column_of(cloth: Cloth, column: Place) -> List<Color> { cloth.rows().map(row => row[column]) }
@@ -27,7 +21,7 @@ test "under even tension, the cloth is the warp between two plain margins" {
   for color in Warp(stripes()).threads[5].colors { expected.extend([color, color]) }
   expected.grow_by(margin, undyed)
 
-  cloth = woven([0], 1)
+  cloth = pulled(stripes(), [0])
   expect cloth.is_finished() and column_of(cloth, 5) == expected
 }
 
@@ -41,7 +35,7 @@ test "a thread creeps gradually, and leaves its neighbors in line" {
 
 test "an edge that falls inside a pick is soft" {
   first = Warp(stripes()).threads[0].colors[0]
-  colors = column_of(woven([4], 1), 0)
+  colors = column_of(pulled(stripes(), [4]), 0)
   expect colors[margin - 2..margin + 1] == [undyed, undyed.blend(first, 25), first]
 }
 
@@ -58,7 +52,7 @@ test "however a thread is pulled, its colors all show, in order" (
   rest: List<Shift>,
   slide: Slide,
 ) {
-  cloth = woven([first] + rest, each(1, 7, 54), slide)
+  cloth = pulled(stripes(slide), [first] + rest, hold: each(1, 7, 54))
   var dyed: List<Color> = [undyed]
   dyed.extend(Warp(stripes()).threads[0].colors)
   dyed.extend([undyed, undyed])
@@ -75,23 +69,26 @@ test "however a thread is pulled, its colors all show, in order" (
 
 test "the part that isn't woven yet hangs from where the last pick left each thread" {
   var cloth = Cloth(stripes()), pulls: Shifts = [0; thread_count]
-  expect cloth.rows() == woven([0], 1).rows()
+  expect cloth.rows() == pulled(stripes(), [0]).rows()
   pulls[7] = 16
   for _ in 0..4 { cloth.weave(pulls) }
   expect column_of(cloth, 7)[4..pick_count - 1] == column_of(cloth, 6)[5..]
 }
 
-expect woven([14], 1).character() == "blurred" and woven([-24], 1).character() == "misty"
-expect woven([3, -3], 9).character() == "feathered" and woven([60, -60], 54).character() == "wild"
+expect pulled(stripes(), [14]).character() == "blurred"
+  and pulled(stripes(), [-24]).character() == "misty"
+
+expect pulled(stripes(), [3, -3], hold: 9).character() == "feathered"
+  and pulled(stripes(), [60, -60], hold: 54).character() == "wild"
 
 test "a slide isn't straying, but creeping back from one is" {
-  expect woven([-64], 1, slide: 4).character() == "feathered"
-  expect woven([32 + 14], 1, slide: -2).character() == "blurred"
-  expect woven([0], 1, slide: each(-4, 4)).character() == "wild"
+  expect pulled(stripes(slide: 4), [-64]).character() == "feathered"
+  expect pulled(stripes(slide: -2), [32 + 14]).character() == "blurred"
+  expect pulled(stripes(slide: each(-4, 4)), [0]).character() == "wild"
 }
 
 test "a thread creeps from its slid place" {
-  expect woven([0], 1, slide: 1).picks[..5].map(shifts => shifts[7]) == [-12, -8, -4, 0, 0]
+  expect pulled(stripes(slide: 1), [0]).picks[..5].map(shifts => shifts[7]) == [-12, -8, -4, 0, 0]
 }
 
 test "whatever the folds, a slide moves its bundle's four threads, end to end, and no others" {

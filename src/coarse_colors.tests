@@ -1,10 +1,10 @@
 // Whole sessions with 256 colors, read back as such a terminal would show them.
 import system { FakeDisk }
 import extra/tui { Run, Style }
-import ./cloth { pick_count }
 import ./dye { Color, Dye, rgb, undyed }
 import ./picture { ink_for, solid, wood }
-import ./player { Player, at_bench, back_tab, exact, from_screen, picks_in, speckled, to_blank }
+import ./player { Player, at_bench, back_tab, exact, from_screen, picks_in, to_blank }
+import ./samples { speckled }
 import ./recipe { Bath }
 import ./storage
 
@@ -54,12 +54,7 @@ fn has_hue(color: Color, wanted: F64, within: F64) -> Bool {
   min(apart, 360.0 - apart) <= within + 1e-9
 }
 
-// The color just after the last of the cursor's left-hand pointers.
-fn Player.pointed_at(edit self) -> Color {
-  glyphs = @glyphs().flat_map(line => line)
-  at = glyphs.find_last_where(glyph => glyph.char == '▶') else panic("there's no pointer")
-  seen(glyphs[at + 1].style.color)
-}
+fn Player.pointed_at(edit self) -> Color { seen(@after_pointer()[0].style.color) }
 
 fn swatch_after(keys: Str) -> Color {
   var player = at_bench("vb{keys}", coarse)
@@ -158,9 +153,9 @@ test "on every screen, each color but the wood's is true to the one that 24 bits
 
     player.app.bench.apply(:start_from(recipe))
     player.app.send_draft()
-    for _ in 0..3 * pick_count { player.app.weave() }
+    player.weave_lengths(3)
     _ = player.press(keys)
-    player.glyphs().flat_map(line => line)
+    player.all_glyphs()
   }) else panic("there are two inks")
 
   var pairs = Set<(Color, Color)>()

@@ -1,25 +1,11 @@
 import ./cloth { pick_count }
 import ./dye { Dye, undyed }
 import ./recipe { Bath, Slides, no_bindings }
+import ./samples { next_length }
 import ./tension { weight_count }
 
 fn plain(dye: Dye) -> Recipe {
   Recipe { across: :flat, along: :flat, baths: [Bath { dye, bindings: no_bindings }] }
-}
-
-// Weaves to the end of a length. A weaver who tends it makes one adjustment after each pick.
-fn next_length(edit loom: Loom, is_tended: Bool = false) -> Cloth {
-  loop {
-    if loom.advance() is some(length) { return length }
-    if not is_tended { continue }
-    for weight in 0..weight_count {
-      excess = loom.tension.excess(weight)
-      if excess != 0 {
-        loom.adjust(weight, is_heavier: excess < 0)
-        break
-      }
-    }
-  }
 }
 
 fn total_shift(length: Cloth) -> Int {

@@ -1,5 +1,6 @@
 import system { FakeDisk }
-import ./player { Glyph, Player, exact, from_screen, picks_in, speckled }
+import ./player { Glyph, Player, at_loom, exact, from_screen, picks_in }
+import ./samples { speckled }
 
 with Fs, Disk, FileInfo, FileControl = FakeDisk.new()
 
@@ -40,8 +41,7 @@ fn expect_true_picture(edit player: Player, earlier: [Row]) {
 test "at every pick, the loom shows each thread once, with its colors in order" {
   // The last of these is the loom that stands beside the dye bench.
   (size, keys) = each(((80, 22), ""), ((101, 70), ""), ((132, 31), "\t"))
-  var player = Player(exact, size), earlier = List<Row>()
-  player.app.loom = Loom(speckled(), 1)
+  var player = at_loom(speckled(), size), earlier = List<Row>()
   _ = player.press("kkk8jj{keys}")
   for _ in 0..pick_count + 20 {
     expect_true_picture(edit player, earlier)

@@ -180,7 +180,7 @@ test "whatever is done meanwhile, a notice stays for just 6 seconds from what ra
     before = copy player.app
     _ = player.press(act.keys)
     if act is :last_pick {
-      while player.app.loom.cloth.picks.size < pick_count - 1 { player.app.weave() }
+      player.weave_picks(pick_count - 1 - player.app.loom.cloth.picks.size)
     } else if act is :small_or_not {
       is_small = not is_small
       player.session.resize(if is_small { (40, 10) } else { (80, 24) })

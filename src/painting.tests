@@ -102,7 +102,7 @@ test "a painted recipe is asked about, woven as it was sent, saved, and there af
   player.choose("weld then woad")
   expect player.press(" q").contains("a recipe that hasn't been woven yet")
   expect player.baths_after("n\r{shift_right}") == "indigo 2, weld 142, woad 142"
-  for _ in 0..2 { player.finish_length() }
+  player.finish_lengths(2)
   expect player.press("s").contains("Saved as length-001")
 
   saved = storage.load("cloth")

@@ -22,9 +22,8 @@ fn Player.expect_swatch(edit self, dips: [Dye], name: Str, color: Color) {
   @expect_named("Swatch", name, color)
   expect @screen().contains("Esc keep the old brush") and not @screen().contains("…")
 
-  glyphs = @glyphs().flat_map(line => line)
-  at = glyphs.find_last_where(glyph => glyph.char == '▶') else panic("there's no pointer")
-  expect glyphs[at + 1..][..4].all(glyph => glyph.shows(color, @ink)) and glyphs[at + 5].char == '◀'
+  glyphs = @after_pointer()
+  expect glyphs[..4].all(glyph => glyph.shows(color, @ink)) and glyphs[4].char == '◀'
 
   _ = @press("\r")
   expect @app.bench.brush == dips

@@ -1,14 +1,15 @@
 // Plays the whole program in a Session, which runs the view with no terminal, and reads its screen.
-import random
 import extra/term_ui as ui
 import extra/tui { Frame, Style }
 import ./app { App }
-import ./cloth { pick_count }
-import ./dye { Color, Dye, rgb }
-import ./fold { Cell, Fold }
+import ./cloth { Cloth, pick_count }
+import ./dye { Color, rgb }
+import ./fold { Cell }
+import ./loom { Loom }
 import ./patterns { Pattern }
 import ./picture { Ink, lightness, on_screen, shade }
-import ./recipe { Bath, Recipe, no_bindings }
+import ./recipe { Recipe }
+import ./samples { speckled }
 import ./storage
 import ./view
 
@@ -46,6 +47,13 @@ pub fn Player.new(
 ) -> Player {
   var player = Player { app: App(1, saved), session: ui.Session(size), ink }
   _ = player.screen()
+  player
+}
+
+// Starts at the loom, in exact color, with this recipe on it and nothing woven yet.
+pub fn at_loom(recipe: Recipe = speckled(along: :flat), size: (Int, Int) = (80, 24)) -> Player {
+  var player = Player(exact, size)
+  player.app.loom = Loom(recipe, 1)
   player
 }
 
@@ -109,7 +117,33 @@ pub fn Player.wait(edit self, time: Duration) {
   }
 }
 
+// Waits until the length that's on the loom comes off.
 pub fn Player.finish_length(edit self) { @wait_for_picks(pick_count - @app.loom.cloth.picks.size) }
+
+pub fn Player.finish_lengths(edit self, count: Size) {
+  for _ in 0..count { @finish_length() }
+}
+
+// Weaves with no time passing and nothing drawn, which is much quicker than waiting.
+pub fn Player.weave_picks(edit self, count: Size) {
+  for _ in 0..count { @app.weave() }
+}
+
+pub fn Player.weave_lengths(edit self, count: Size) { @weave_picks(count * pick_count) }
+
+// Returns whether q asks first. If it does, this answers no.
+pub fn Player.is_asked_at_quit(edit self) -> Bool {
+  is_asked = @press("q").contains("Quit, and lose these?")
+  expect is_asked != @session.has_quit()
+  if is_asked {
+    expect not @press("n").contains("Quit,") and not @session.has_quit()
+  }
+
+  is_asked
+}
+
+// Returns what's in the player's folder.
+pub fn saved_cloths() -> List<Cloth> { storage.load("cloth").lengths.map(length => length.cloth) }
 
 pub data Glyph { char: Char, style: Style }
 
@@ -122,6 +156,15 @@ pub fn Player.glyphs(edit self) -> List<List<Glyph>> {
     line.grow_to(frame.columns, Glyph { char: ' ', style: Style {} })
     line
   })
+}
+
+pub fn Player.all_glyphs(edit self) -> List<Glyph> { @glyphs().flat_map(line => line) }
+
+// Returns the cells that follow the last left-hand pointer, which is the palette's if that's open.
+pub fn Player.after_pointer(edit self) -> List<Glyph> {
+  glyphs = @all_glyphs()
+  at = glyphs.find_last_where(glyph => glyph.char == '▶') else panic("there's no pointer")
+  copy glyphs[at + 1..]
 }
 
 pub fn from_screen(color: tui.Color) -> Color {
@@ -149,19 +192,4 @@ pub fn picks_in(lines: [List<Glyph>]) -> List<List<Color>> {
   }
 
   picks
-}
-
-// The book's patterns are symmetric, so they could hide a flip. This one is tied at random.
-pub fn speckled(across: Fold = :repeat_four, along: Fold = :repeat_four) -> Recipe {
-  var rng = random.new(7)
-  baths = [Dye.weld, :woad, :cochineal, :saffron, :madder].map(dye => {
-    var bindings = no_bindings
-    for edit row in bindings {
-      for edit is_bound in row { is_bound = rng.below(2) == 0 }
-    }
-
-    Bath { dye, bindings }
-  })
-
-  Recipe { across, along, baths }
 }

@@ -5,22 +5,16 @@ import unicode
 import extra/tui
 import ./cloth { Shift }
 import ./dye { Color }
-import ./loom { Loom }
-import ./player { Player, back_tab, exact, picks_in, smallest, speckled }
+import ./player { Player, at_loom, back_tab, exact, picks_in, saved_cloths, smallest }
+import ./samples { pulled, speckled }
 import ./storage
 
 with Fs, Disk, FileInfo, FileControl = FakeDisk.new()
 
-fn at_loom(height: Int) -> Player {
-  var player = Player(exact, (80, height))
-  player.app.loom = Loom(speckled(:repeat_four, :flat), 1)
-  player
-}
-
 // Weaves a whole length after these keys, and returns the picks that are then on the screen.
-fn Player.weave_length(edit self, keys: Str) -> List<List<Color>> {
+fn Player.picks_after_length(edit self, keys: Str) -> List<List<Color>> {
   _ = @press(keys)
-  for _ in 0..pick_count { @app.weave() }
+  @weave_lengths(1)
   picks_in(@glyphs())
 }
 
@@ -29,10 +23,16 @@ fn Player.picks_after(edit self, keys: Str) -> List<List<Color>> {
   picks_in(@glyphs())
 }
 
+// Returns the lines to the left of the cloth, with single spaces and no scroll bar.
+fn Player.left_column(edit self) -> List<Text> {
+  screen = @screen().replace("┃", " ")
+  screen.lines()[1..].map(line => line.cut_text("▀").0.words().list().join(" "))
+}
+
 test "a length looks the same on the loom, on the shelf, and after a restart" {
-  var player = at_loom(70)
-  first = player.weave_length("kkk")
-  second = player.weave_length("8jjj")
+  var player = at_loom(size: (80, 70))
+  first = player.picks_after_length("kkk")
+  second = player.picks_after_length("8jjj")
   expect first.size == 108 and second.size == 108 and first != second
   expect player.picks_after("{back_tab}ks") == first and player.picks_after("js") == second
 
@@ -45,8 +45,8 @@ const most_presses = 6
 
 test "unrolling shows every pick as it was woven, from the first to the last" {
   height = each(22, 23, 40, 56, 57)
-  var player = at_loom(height), top = 0, seen = 0
-  var shown = player.weave_length("kkk{back_tab}")
+  var player = at_loom(size: (80, height)), top = 0, seen = 0
+  var shown = player.picks_after_length("kkk{back_tab}")
   rows = player.app.shelf.lengths[0].cloth.rows()
   for _ in 0..=most_presses {
     expect shown.size == 2 * (height - 3)
@@ -63,14 +63,16 @@ test "unrolling shows every pick as it was woven, from the first to the last" {
 }
 
 test "a length that nearly fits moves at the first press" {
-  var player = at_loom(56)
-  top = player.weave_length(back_tab)
+  var player = at_loom(size: (80, 56))
+  top = player.picks_after_length(back_tab)
   expect player.picks_after("l") != top
 }
 
 test "at any height, each press unrolls a length further until its end is in sight" {
-  var player = at_loom(24)
-  _ = player.weave_length(back_tab + "l".repeat(each(0, 3, 9)))
+  var player = at_loom()
+  _ = player.press(back_tab + "l".repeat(each(0, 3, 9)))
+  player.weave_lengths(1)
+  _ = player.screen()
   player.session.resize((80, each(22..=58)))
   rows = player.app.shelf.lengths[0].cloth.rows()
   var shown = picks_in(player.glyphs())
@@ -86,9 +88,10 @@ test "at any height, each press unrolls a length further until its end is in sig
 }
 
 test "a length is shown with its own recipe, and not the bench's" {
-  var player = at_loom(24)
-  _ = player.weave_length(back_tab)
-  side = player.screen().lines().map(line => line.cut_text("▀").0.words().list().join(" "))
+  var player = at_loom()
+  _ = player.press(back_tab)
+  player.weave_lengths(1)
+  side = player.left_column()
   heading = side.find("Recipe") else panic("there's no recipe")
   expect side[heading + 1..][..2] == ["across: repeat × 4", "along: unfolded"]
   for index, bath in speckled().baths {
@@ -99,11 +102,12 @@ test "a length is shown with its own recipe, and not the bench's" {
 
 test "the baths that are listed and the number that are left add up, even on a full shelf" {
   (count, listed, rest) = each((7, 7, ""), (8, 7, "and 1 more bath"), (12, 7, "and 5 more baths"))
-  var player = at_loom(each(22, 40))
-  player.app.loom = Loom(Recipe { ..speckled(), baths: List.filled(count, speckled().baths[0]) }, 1)
-  for _ in 0..each(1, 20) * pick_count { player.app.weave() }
+  recipe = Recipe { ..speckled(), baths: List.filled(count, speckled().baths[0]) }
+  var player = at_loom(recipe, (80, each(22, 40)))
+  player.weave_lengths(each(1, 20))
+  _ = player.press(back_tab)
 
-  side = player.press(back_tab).lines().map(line => line.cut_text("▀").0.words().list().join(" "))
+  side = player.left_column()
   expect side.count(line => line.starts_with("● weld") and line.ends_with(" tied")) == listed
   expect side.filter(line => line.contains("more")).join("") == rest
 }
@@ -115,11 +119,11 @@ test "the slid bundles are counted, if there are any, and crowd nothing off a fu
     recipe.slides[bundle] = if bundle == 0 { -3 } else { 3 }
   }
 
-  var player = at_loom(22)
-  player.app.loom = Loom(recipe, 1)
-  for _ in 0..20 * pick_count { player.app.weave() }
+  var player = at_loom(recipe, smallest)
+  player.weave_lengths(20)
+  _ = player.press(back_tab)
 
-  side = player.press(back_tab).lines().map(line => line.cut_text("▀").0.words().list().join(" "))
+  side = player.left_column()
   expect side.filter(text => text.contains("slid")).join("") == wording
   expect side.has("and 1 more bath") and side.any(text => text.starts_with("unsaved 20"))
 }
@@ -131,17 +135,18 @@ test "an empty shelf has no recipe to take" {
 }
 
 test "the shelf opens at the newest length, and lists which ones are saved" {
-  var player = at_loom(24)
-  for _ in 0..3 { _ = player.weave_length("") }
+  var player = at_loom()
+  player.weave_lengths(3)
   lines = player.press("{back_tab}s").lines()[1..4]
   expect lines.map(line => line.first_bytes(16).trim()) == ["unsaved 1", "unsaved 2", "length-001"]
 }
 
 test "Enter takes a length's own recipe to the bench, before it's saved and after a restart" {
-  var player = at_loom(24)
+  var player = at_loom()
 
   // Another recipe follows it onto the loom.
-  _ = player.weave_length("\t\r")
+  _ = player.press("\t\r")
+  player.weave_lengths(1)
   _ = player.press("\t\rs")
   expect player.app.bench.draft.recipe == speckled(:repeat_four, :flat)
 
@@ -151,18 +156,19 @@ test "Enter takes a length's own recipe to the bench, before it's saved and afte
 }
 
 test "s saves a length again if its file has gone" {
-  var player = at_loom(24)
-  _ = player.weave_length(back_tab)
+  var player = at_loom()
+  _ = player.press(back_tab)
+  player.weave_lengths(1)
   expect player.press("s").contains("Saved as length-001")
   io.remove("cloth/length-001.json")
   expect player.press("s").contains("Saved as length-001")
-  expect storage.load("cloth").lengths.map(length => length.cloth)
-    == [player.app.shelf.lengths[0].cloth.value]
+  expect saved_cloths() == [player.app.shelf.lengths[0].cloth.value]
 }
 
 test "q asks about a length whose file has gone, if it couldn't be saved again" {
-  var player = at_loom(24)
-  _ = player.weave_length(back_tab)
+  var player = at_loom()
+  _ = player.press(back_tab)
+  player.weave_lengths(1)
   _ = player.press("s")
   io.remove("cloth/length-001.json")
   Fs.free_bytes = 0
@@ -179,8 +185,8 @@ fn file_for(number: Nth) -> Path { "cloth/length-00{number + 1}.json" }
 test "whatever happens to the folder, s leaves its length in the file it names" (
   steps: List<Meddling>,
 ) {
-  var player = at_loom(24)
-  for _ in 0..3 * pick_count { player.app.weave() }
+  var player = at_loom()
+  player.weave_lengths(3)
   _ = player.press("{back_tab}sksks")
   for step in steps {
     match step {
@@ -201,11 +207,7 @@ test "whatever happens to the folder, s leaves its length in the file it names" 
 }
 
 // Returns a length whose threads have all strayed by this much.
-fn strayed(shift: Shift) -> Cloth {
-  var cloth = Cloth(speckled())
-  for _ in 0..pick_count { cloth.weave([shift; 48]) }
-  cloth
-}
+fn strayed(shift: Shift) -> Cloth { pulled(speckled(), [shift]) }
 
 // Starts at the shelf, with one length in the folder under each of these names.
 fn with_names(names: [Str], cloth: Cloth) -> Player {
@@ -215,10 +217,9 @@ fn with_names(names: [Str], cloth: Cloth) -> Player {
   player
 }
 
-// Returns the rows of the shelf's list, with single spaces and no scroll bar.
+// Returns the rows of the shelf's list.
 fn Player.listed(edit self) -> List<Text> {
-  screen = @screen().replace("┃", " ")
-  side = screen.lines()[1..].map(line => line.cut_text("▀").0.words().list().join(" "))
+  side = @left_column()
   heading = side.find("Recipe") else panic("there's no recipe")
   side[..heading].filter(row => not row.is_empty())
 }

@@ -6,14 +6,13 @@ import ./dye { rgb }
 import ./loom { Loom }
 import ./patterns { Pattern }
 import ./recipe { Recipe, Slides, no_slides }
+import ./samples { next_length }
 
 with Fs, Disk, FileInfo, FileControl = FakeDisk.new()
 
 fn woven(pattern: Pattern, slides: Slides = no_slides) -> Cloth {
   var loom = Loom(Recipe { ..pattern.recipe(), slides }, 1)
-  loop {
-    if loom.advance() is some(length) { return length }
-  }
+  next_length(edit loom)
 }
 
 test "lengths come back as they were saved, in order" {

@@ -1,9 +1,10 @@
 import system { FakeDisk }
 import ./dye { rgb }
 import ./player {
-  Player, at_bench, back_tab, end_key, exact, from_screen, left, picks_in, shift_down, smallest,
-  speckled, to_blank, up,
+  Player, at_bench, back_tab, end_key, exact, from_screen, left, picks_in, saved_cloths, shift_down,
+  smallest, to_blank, up,
 }
+import ./samples { speckled }
 import ./storage
 
 with Fs, Disk, FileInfo, FileControl = FakeDisk.new()
@@ -85,16 +86,15 @@ test "s saves the newest length, or at the shelf the chosen one, and only once" 
   expect player.press("{back_tab}{up}s").contains("Saved as length-002")
 
   shelved = player.app.shelf.lengths.map(length => length.cloth.value)
-  expect storage.load("cloth").lengths.map(length => length.cloth) == shelved.reversed()
+  expect saved_cloths() == shelved.reversed()
 }
 
 test "away from the shelf, s saves the newest length even if an older one is chosen" {
   var player = Player()
-  for _ in 0..2 { player.finish_length() }
+  player.finish_lengths(2)
   _ = player.press("{back_tab}{up}\ts")
   expect player.app.shelf.selected == 0
-  expect storage.load("cloth").lengths.map(length => length.cloth)
-    == [player.app.shelf.lengths[1].cloth.value]
+  expect saved_cloths() == [player.app.shelf.lengths[1].cloth.value]
 }
 
 test "a length from an earlier run isn't saved again, or asked about" {
@@ -126,17 +126,6 @@ test "q asks first only if something would be lost" {
   expect player.session.has_quit()
 }
 
-// Returns whether q asks first. If it does, this answers no.
-fn Player.is_asked_at_quit(edit self) -> Bool {
-  is_asked = @press("q").contains("Quit, and lose these?")
-  expect is_asked != @session.has_quit()
-  if is_asked {
-    expect not @press("n").contains("Quit,") and not @session.has_quit()
-  }
-
-  is_asked
-}
-
 test "q asks about a recipe that was sent, all the way from the line to its file" {
   var player = Player()
 
@@ -156,7 +145,7 @@ test "q asks about a recipe that was sent, all the way from the line to its file
 
 test "q asks about an older length when the newest is saved, and y quits" {
   var player = Player()
-  for _ in 0..2 { player.finish_length() }
+  player.finish_lengths(2)
   expect player.press("sq").contains("1 unsaved length") and not player.session.has_quit()
   _ = player.press("y")
   expect player.session.has_quit()
@@ -207,7 +196,7 @@ test "any keys at any size leave the loom and the shelf sound" (steps: List<Step
   var player = Player()
 
   // The first length is about to come off the loom.
-  for _ in 0..70 { player.app.weave() }
+  player.weave_picks(70)
   for step in steps {
     before = copy player.app
     var event: tui.Event? = none
@@ -249,9 +238,9 @@ test "every room shows the same cloth with a grain, or in shades, as in exact co
     var player = Player(ink, (132, 30))
     player.app.bench.apply(:start_from(speckled()))
     player.app.send_draft()
-    for _ in 0..2 * pick_count { player.app.weave() }
+    player.weave_lengths(2)
     _ = player.press(keys)
-    player.glyphs().flat_map(line => line)
+    player.all_glyphs()
   }) else panic("there are three inks")
 
   expect plain.count(glyph => glyph.char == '▀') >= 48 * 20
@@ -271,7 +260,7 @@ test "every room shows the same cloth with a grain, or in shades, as in exact co
 
 test "no width of terminal cuts a thread off" {
   var player = Player(exact)
-  for _ in 0..pick_count { player.app.weave() }
+  player.weave_lengths(1)
   _ = player.press(each("", "\t", "\tv", back_tab))
   for width in 78..=135 {
     player.session.resize((width, 22))
@@ -307,7 +296,7 @@ test "q doesn't ask about the earlier drafts of a recipe that was woven and save
 
 test "u isn't offered as the way back from a recipe that was on the bench already" {
   var player = at_bench(" \r")
-  for _ in 0..2 { player.finish_length() }
+  player.finish_lengths(2)
   expect not player.press("\t\r").contains("Press u to go back")
 }
 
@@ -328,7 +317,7 @@ type Errand = next_room | choose_older | tie | undo | pattern | enter | hurry | 
 test "for as long as a notice offers a key, that key does what the notice says" {
   set_time_limit(120s)
   var player = Player()
-  for _ in 0..2 * pick_count { player.app.weave() }
+  player.weave_lengths(2)
   _ = player.press("+" + each("", "\t", back_tab))
   var way_back = player.app.bench.draft
   for _ in 0..each(1..=3) {
@@ -345,7 +334,7 @@ test "for as long as a notice offers a key, that key does what the notice says" 
       :finish_length => {
         // A length is only announced if no other notice is up.
         player.app.notice = none
-        for _ in 0..pick_count { player.app.weave() }
+        player.weave_lengths(1)
         ""
       }
     })
