@@ -35,6 +35,9 @@ pub fn to_cell(cell: (Cell, Cell)) -> Text { "l".repeat(cell.0) + "j".repeat(cel
 
 pub const smallest: (Int, Int) = (80, 22)
 
+// This terminal is tall enough for the whole warp.
+pub const tall: (Int, Int) = (80, 60)
+
 pub data Player { app: App, session: ui.Session, ink: Ink }
 
 // With no grain, the screen has the threads' exact colors.

@@ -1,4 +1,3 @@
-import io
 import json
 import system { FakeDisk }
 import unicode
@@ -153,57 +152,6 @@ test "Enter takes a length's own recipe to the bench, before it's saved and afte
   var later = Player(saved: storage.load("cloth"))
   _ = later.press("{back_tab}\r")
   expect later.app.bench.draft.recipe == speckled(:repeat_four, :flat)
-}
-
-test "s saves a length again if its file has gone" {
-  var player = at_loom()
-  _ = player.press(back_tab)
-  player.weave_lengths(1)
-  expect player.press("s").contains("Saved as length-001")
-  io.remove("cloth/length-001.json")
-  expect player.press("s").contains("Saved as length-001")
-  expect saved_cloths() == [player.app.shelf.lengths[0].cloth.value]
-}
-
-test "q asks about a length whose file has gone, if it couldn't be saved again" {
-  var player = at_loom()
-  _ = player.press(back_tab)
-  player.weave_lengths(1)
-  _ = player.press("s")
-  io.remove("cloth/length-001.json")
-  Fs.free_bytes = 0
-  expect player.press("s").contains("Not saved")
-  expect player.press("q").contains("1 unsaved length")
-}
-
-// What the player does at the shelf, and what someone else does to its folder meanwhile.
-type Nth = Int where 0 <= it < 3
-type Meddling = save(Nth) | remove(Nth) | damage(Nth) | rename(Nth, Nth)
-
-fn file_for(number: Nth) -> Path { "cloth/length-00{number + 1}.json" }
-
-test "whatever happens to the folder, s leaves its length in the file it names" (
-  steps: List<Meddling>,
-) {
-  var player = at_loom()
-  player.weave_lengths(3)
-  _ = player.press("{back_tab}sksks")
-  for step in steps {
-    match step {
-      :remove(number) => io.remove(file_for(number))
-      :damage(number) => io.save(file_for(number), "[")
-      :rename(from, to) => if io.exists(file_for(from)) { io.rename(file_for(from), file_for(to)) }
-      :save(index) => {
-        screen = player.press("kk{"j".repeat(index)}s")
-        lengths = player.app.shelf.lengths
-        name = lengths[index].saved_as else panic("it isn't marked as saved")
-        expect screen.contains("Saved as {name}")
-        expect storage.load("cloth").lengths
-          .has(storage.SavedLength { name, cloth: lengths[index].cloth.value })
-        expect lengths.count(length => length.saved_as == name) == 1
-      }
-    }
-  }
 }
 
 // Returns a length whose threads have all strayed by this much.

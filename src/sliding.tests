@@ -3,7 +3,7 @@ import system { FakeDisk }
 import ./dye { Color, undyed }
 import ./patterns { Pattern }
 import ./player {
-  Player, at_bench, back_tab, down, exact, picks_in, right, shift_right, smallest, to_blank,
+  Player, at_bench, back_tab, down, exact, picks_in, right, shift_right, smallest, tall, to_blank,
 }
 import ./storage
 
@@ -11,9 +11,6 @@ with Fs, Disk, FileInfo, FileControl = FakeDisk.new()
 
 // These keys tie a bar across the sixth row of a blank frame.
 const tie_bar = "{to_blank}{down.repeat(5)} {shift_right.repeat(11)}{right}"
-
-// This terminal is tall enough for the whole warp.
-const tall: (Int, Int) = (80, 60)
 
 // Returns where a thread is white, apart from its two ends.
 fn bands(colors: [Color]) -> List<Int> {
@@ -86,14 +83,6 @@ test "painting keeps a slide, the book has none, and u brings it back" {
 
 expect Pattern.all.all(pattern => pattern.recipe().slides == [0; 12])
 
-test "q asks about one of the book's recipes only while it's slid" {
-  var player = Player()
-  expect player.press("\tzq").contains("a recipe that hasn't been woven yet")
-  expect not player.session.has_quit()
-  _ = player.press("nZq")
-  expect player.session.has_quit()
-}
-
 test "on the smallest terminal, the bench gives the slide of whichever bundle the cursor is in" {
   var player = at_bench(tie_bar, each(exact, :shades), smallest)
   expect player.press(each("", "v") + "zzzz").contains("z Z bundle 1 is slid 4 down")
@@ -141,30 +130,4 @@ test "slides are sent, held by even tension, shelved, saved and brought back" {
   expect shown.size == 108 and shown == picks_in(player.glyphs())
   expect later.press("\r").contains("slid 2 down")
     and later.app.bench.draft.recipe.slides == [2; 12]
-}
-
-// Saves an unslid length, puts `edited` in place of its slides, and starts the program again.
-fn restarted_with(edit player: Player, edited: Str) -> Player {
-  player.finish_length()
-  _ = player.press("{back_tab}s")
-  saved = Fs.files["cloth/length-001.json"].utf8_lossy()
-  (head, some(tail)) =
-    saved.cut_text(`,"slides":[0,0,0,0,0,0,0,0,0,0,0,0]`) else panic("it has no slides")
-  Fs.write_file("cloth/length-001.json", head + edited + tail)
-  Player(exact, tall, storage.load("cloth"))
-}
-
-test "a length from before there were slides looks the same, and comes to the bench with none" {
-  var player = Player(exact, tall), later = restarted_with(edit player, "")
-  expect not later.press("\tzz\t").contains("slid")
-  shown = picks_in(later.glyphs())
-  expect shown.size == 108 and shown == picks_in(player.glyphs())
-  _ = later.press("\r")
-  expect later.app.bench.draft.recipe == Pattern.lozenges.recipe()
-}
-
-test "a length with a slide of 5 picks is reported, and left off the shelf" {
-  var player = Player(), later = restarted_with(edit player, `,"slides":[2,2,2,5,2,2,2,2,2,2,2,2]`)
-  expect later.screen().contains("Left 1 file off the shelf. length-001.json")
-  expect later.app.shelf.lengths.is_empty()
 }

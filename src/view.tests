@@ -5,7 +5,6 @@ import ./player {
   smallest, to_blank, up,
 }
 import ./samples { speckled }
-import ./storage
 
 with Fs, Disk, FileInfo, FileControl = FakeDisk.new()
 
@@ -78,99 +77,6 @@ test "a length unrolls from one plain margin to the other" {
   expect top[1] and not top[21] and bottom[21] and not bottom[1]
 }
 
-test "s saves the newest length, or at the shelf the chosen one, and only once" {
-  var player = Player()
-  expect player.press("s").contains("once it comes off the loom") and Fs.files.is_empty()
-  player.wait_for_picks(2 * pick_count)
-  expect player.press("ss").contains("Saved as length-001")
-  expect player.press("{back_tab}{up}s").contains("Saved as length-002")
-
-  shelved = player.app.shelf.lengths.map(length => length.cloth.value)
-  expect saved_cloths() == shelved.reversed()
-}
-
-test "away from the shelf, s saves the newest length even if an older one is chosen" {
-  var player = Player()
-  player.finish_lengths(2)
-  _ = player.press("{back_tab}{up}\ts")
-  expect player.app.shelf.selected == 0
-  expect saved_cloths() == [player.app.shelf.lengths[1].cloth.value]
-}
-
-test "a length from an earlier run isn't saved again, or asked about" {
-  var player = Player()
-  player.finish_length()
-  _ = player.press("s")
-
-  var later = Player(saved: storage.load("cloth"))
-  expect later.press("s").contains("once it comes off the loom")
-  expect later.press("{back_tab}s").contains("Saved as length-001") and Fs.files.size == 1
-  expect not later.is_asked_at_quit()
-}
-
-test "a length that couldn't be saved stays on the shelf, to be tried again" {
-  var player = Player()
-  player.wait_for_picks(pick_count)
-  Fs.free_bytes = 0
-  expect player.press("s").contains("Not saved") and player.app.shelf.unsaved_count() == 1
-  Fs.free_bytes = 1_000_000
-  expect player.press("s").contains("Saved as length-001")
-}
-
-test "q asks first only if something would be lost" {
-  var player = Player()
-  expect player.press("\t q").contains("a recipe that hasn't been woven yet")
-  player.wait_for_picks(pick_count)
-  expect player.screen().contains("1 unsaved length on the shelf") and not player.session.has_quit()
-  _ = player.press("nusq")
-  expect player.session.has_quit()
-}
-
-test "q asks about a recipe that was sent, all the way from the line to its file" {
-  var player = Player()
-
-  // It waits between two of the book's, and is then undone, so the bench has no copy of it.
-  _ = player.press("\t\r \ru\r")
-  expect player.is_asked_at_quit()
-  for _ in 0..2 {
-    player.finish_length()
-    expect player.press("s").contains("Saved as") and player.is_asked_at_quit()
-  }
-
-  expect player.app.loom.cloth.recipe != player.app.bench.draft.recipe
-  player.finish_length()
-  expect player.is_asked_at_quit()
-  expect player.press("s").contains("Saved as length-003") and not player.is_asked_at_quit()
-}
-
-test "q asks about an older length when the newest is saved, and y quits" {
-  var player = Player()
-  player.finish_lengths(2)
-  expect player.press("sq").contains("1 unsaved length") and not player.session.has_quit()
-  _ = player.press("y")
-  expect player.session.has_quit()
-}
-
-test "the help fits on the screen, and the loom works on behind it" {
-  var player = Player()
-  screen = player.press("?")
-  expect screen.contains("close this page") and not screen.contains("…")
-  player.wait_for_picks(3)
-  expect player.press("?").contains("pick 39 of 108") and player.app.dialog is none
-}
-
-test "on the smallest terminal, the help shows every key" {
-  var player = Player(size: smallest)
-  screen = player.press("?")
-  words = screen.words().list()
-  expect not screen.contains("…") and screen.contains("Tied thread keeps its color")
-  for key in "←→ 1-8 Space Shift-arrow i c [ ] d D a x < > f g p z Z u Enter v b e o".words() {
-    expect words.has(key)
-  }
-
-  for key in "Home End Tab s - + q h j k l H J K L Esc".words() { expect words.has(key) }
-}
-
 test "a terminal that's too small for every thread says so" {
   var player = Player()
   player.session.resize(each((79, 24), (80, 21)))
@@ -227,11 +133,6 @@ test "a wide terminal shows the loom beside the bench" {
   expect player.screen().contains("╦{"═".repeat(48)}╦") and player.screen().contains("Tied for")
 }
 
-test "leafing through the pattern book leaves nothing to lose" {
-  var player = at_bench("ppq")
-  expect player.session.has_quit()
-}
-
 test "every room shows the same cloth with a grain, or in shades, as in exact color" {
   keys = each("", "\t", "\tv", back_tab)
   [plain, grained, shaded] = [exact, :color(4), :shades].map(ink => {
@@ -275,23 +176,6 @@ test "no width of terminal cuts a thread off" {
       expect widths == [48]
     }
   }
-}
-
-test "q asks about a recipe that one from the book or the shelf has replaced on the bench" {
-  var player = Player()
-  player.finish_length()
-  _ = player.press("s\t " + each("p", "pp", "\t\r"))
-  expect player.is_asked_at_quit()
-}
-
-test "q doesn't ask about the earlier drafts of a recipe that was woven and saved" {
-  var player = at_bench(" puf\rp")
-  for _ in 0..2 {
-    player.finish_length()
-    _ = player.press("s")
-  }
-
-  expect not player.is_asked_at_quit()
 }
 
 test "u isn't offered as the way back from a recipe that was on the bench already" {

@@ -1,0 +1,24 @@
+import system { FakeDisk }
+import ./player { Player, smallest }
+
+with Fs, Disk, FileInfo, FileControl = FakeDisk.new()
+
+test "the help fits on the screen, and the loom works on behind it" {
+  var player = Player()
+  screen = player.press("?")
+  expect screen.contains("close this page") and not screen.contains("…")
+  player.wait_for_picks(3)
+  expect player.press("?").contains("pick 39 of 108") and player.app.dialog is none
+}
+
+test "on the smallest terminal, the help shows every key" {
+  var player = Player(size: smallest)
+  screen = player.press("?")
+  words = screen.words().list()
+  expect not screen.contains("…") and screen.contains("Tied thread keeps its color")
+  for key in "←→ 1-8 Space Shift-arrow i c [ ] d D a x < > f g p z Z u Enter v b e o".words() {
+    expect words.has(key)
+  }
+
+  for key in "Home End Tab s - + q h j k l H J K L Esc".words() { expect words.has(key) }
+}
