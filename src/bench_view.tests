@@ -1,7 +1,9 @@
 import system { FakeDisk }
 import ./dye { Color, undyed }
 import ./fold { Fold }
-import ./player { Glyph, Player, at_bench, exact, from_screen, picks_in, smallest, to_cell }
+import ./player {
+  Glyph, Player, at_bench, exact, from_screen, picks_in, shift_down, smallest, to_blank, to_cell,
+}
 import ./samples { speckled }
 import ./recipe { Bath, Recipe, dips_at }
 
@@ -176,6 +178,13 @@ test "the preview is true to any recipe" (recipe: Recipe, cursor: (Cell, Cell), 
   expect_true_preview(recipe, cursor, height)
 }
 
+test "bindings are tied with Space, and dragged with Shift" {
+  var player = Player()
+  screen = player.press("\t{to_blank} l {shift_down}L")
+  expect screen.contains("│╪╪╪╪││││") and screen.contains("│││╪▶╪█◀│")
+  expect screen.contains("1. indigo    4 tied")
+}
+
 // Returns the recipe that goes to the loom after these keys, which start at the second of 5 baths.
 fn sent_after(keys: Str) -> Recipe {
   player = at_bench("]{keys}\r", recipe: speckled())
@@ -235,4 +244,17 @@ test "the list of baths gives each its own number and dye as it scrolls" {
     expect from_screen(player.glyphs()[line][3].style.color) == bath.dye.color
     _ = player.press("]")
   }
+}
+
+test "the chosen bath stays in sight in a long sequence" {
+  var player = Player()
+  screen = player.press("\t" + "a".repeat(20) + "[")
+  expect screen.contains("bath 20 of 23") and screen.contains("▸ ● 20. ")
+}
+
+test "a wide terminal shows the loom beside the bench" {
+  var player = Player()
+  expect not player.press("\t").contains("╦")
+  player.session.resize((each(132, 201), 40))
+  expect player.screen().contains("╦{"═".repeat(48)}╦") and player.screen().contains("Tied for")
 }

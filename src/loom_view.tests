@@ -1,5 +1,5 @@
 import system { FakeDisk }
-import ./player { Glyph, Player, at_loom, exact, from_screen, picks_in }
+import ./player { Glyph, Player, at_bench, at_loom, exact, from_screen, left, picks_in, up }
 import ./samples { speckled }
 
 with Fs, Disk, FileInfo, FileControl = FakeDisk.new()
@@ -49,6 +49,22 @@ test "at every pick, the loom shows each thread once, with its colors in order" 
   }
 }
 
+test "the loom weaves by itself, at the chosen pace" {
+  var player = Player()
+  player.wait_for_picks(4)
+  expect player.screen().contains("pick 40 of 108, steady")
+  expect player.press("++++").contains("racing")
+  player.wait_for_picks(10)
+  expect player.screen().contains("pick 50 of 108")
+}
+
+test "the arrows and digits choose a weight and change its stones" {
+  var player = Player()
+  _ = player.press("{left}{up}{up}3j")
+  expect player.app.loom.tension.loads == [5, 5, 4, 5, 5, 5, 5, 7]
+  expect player.press("8").contains("Tight. Take off 2 stones.")
+}
+
 // Returns the text that hangs below a weight's six threads.
 fn hanging_from(edit player: Player, weight: Weight) -> Text {
   var text = ""
@@ -86,4 +102,13 @@ test "the warps that are waiting are listed in their turn" {
   screen = player.press("\tp\rp\r\t\t")
   (_, some(next)) = screen.cut_text("Next") else panic("there's no list")
   expect next.lines()[1].contains("cochineal") and next.lines()[2].contains("logwood")
+}
+
+test "what was sent is woven as it was, whatever happens at the bench afterward" {
+  var player = at_bench("pfd")
+  sent = player.app.bench.draft.recipe
+  expect player.press("\r").contains("number 1 in line")
+  _ = player.press("icax")
+  player.wait_for_picks(pick_count)
+  expect player.app.loom.cloth.recipe == sent and player.app.bench.draft.recipe != sent
 }

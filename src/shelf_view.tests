@@ -4,7 +4,7 @@ import unicode
 import extra/tui
 import ./cloth { Shift }
 import ./dye { Color }
-import ./player { Player, at_loom, back_tab, exact, picks_in, saved_cloths, smallest }
+import ./player { Player, at_loom, back_tab, exact, picks_in, saved_cloths, smallest, to_blank, up }
 import ./samples { pulled, speckled }
 import ./storage
 
@@ -59,6 +59,15 @@ test "unrolling shows every pick as it was woven, from the first to the last" {
   }
 
   expect seen == 108
+}
+
+test "a length unrolls from one plain margin to the other" {
+  var player = Player()
+  player.wait_for_picks(pick_count)
+  plain = "█".repeat(48)
+  top = player.press(back_tab).lines().map(line => line.contains(plain))
+  bottom = player.press("l".repeat(9)).lines().map(line => line.contains(plain))
+  expect top[1] and not top[21] and bottom[21] and not bottom[1]
 }
 
 test "a length that nearly fits moves at the first press" {
@@ -138,6 +147,21 @@ test "the shelf opens at the newest length, and lists which ones are saved" {
   player.weave_lengths(3)
   lines = player.press("{back_tab}s").lines()[1..4]
   expect lines.map(line => line.first_bytes(16).trim()) == ["unsaved 1", "unsaved 2", "length-001"]
+}
+
+test "finished lengths go to the shelf, and don't disturb someone who's looking through it" {
+  var player = Player()
+  expect player.press("\tp\r\t").contains("Nothing has come off the loom yet.")
+  player.wait_for_picks(2 * pick_count)
+  expect player.screen().contains("madder") and player.app.shelf.lengths.size == 2
+  expect player.press("j").contains("cochineal") and player.press(up).contains("madder")
+}
+
+test "a length's recipe goes back to the bench" {
+  var player = Player()
+  player.wait_for_picks(pick_count)
+  expect player.press("\t{to_blank}\t\r").contains("bath 1 of 3")
+  expect player.app.bench.draft.recipe == player.app.shelf.lengths[0].cloth.recipe
 }
 
 test "Enter takes a length's own recipe to the bench, before it's saved and after a restart" {

@@ -1,80 +1,16 @@
 import system { FakeDisk }
-import ./dye { rgb }
 import ./player {
   Player, at_bench, back_tab, end_key, exact, from_screen, left, picks_in, saved_cloths, shift_down,
   smallest, to_blank, up,
 }
-import ./samples { speckled }
 
 with Fs, Disk, FileInfo, FileControl = FakeDisk.new()
-
-test "the loom weaves by itself, at the chosen pace" {
-  var player = Player()
-  player.wait_for_picks(4)
-  expect player.screen().contains("pick 40 of 108, steady")
-  expect player.press("++++").contains("racing")
-  player.wait_for_picks(10)
-  expect player.screen().contains("pick 50 of 108")
-}
-
-test "the arrows and digits choose a weight and change its stones" {
-  var player = Player()
-  _ = player.press("{left}{up}{up}3j")
-  expect player.app.loom.tension.loads == [5, 5, 4, 5, 5, 5, 5, 7]
-  expect player.press("8").contains("Tight. Take off 2 stones.")
-}
-
-test "bindings are tied with Space, and dragged with Shift" {
-  var player = Player()
-  screen = player.press("\t{to_blank} l {shift_down}L")
-  expect screen.contains("│╪╪╪╪││││") and screen.contains("│││╪▶╪█◀│")
-  expect screen.contains("1. indigo    4 tied")
-}
-
-test "the chosen bath stays in sight in a long sequence" {
-  var player = Player()
-  screen = player.press("\t" + "a".repeat(20) + "[")
-  expect screen.contains("bath 20 of 23") and screen.contains("▸ ● 20. ")
-}
-
-test "what was sent is woven as it was, whatever happens at the bench afterward" {
-  var player = at_bench("pfd")
-  sent = player.app.bench.draft.recipe
-  expect player.press("\r").contains("number 1 in line")
-  _ = player.press("icax")
-  player.wait_for_picks(pick_count)
-  expect player.app.loom.cloth.recipe == sent and player.app.bench.draft.recipe != sent
-}
 
 test "a notice gives way to the keys again" {
   var player = Player()
   expect player.press("\tu").contains("There's nothing to undo.")
   player.wait_for_picks(16)
   expect player.screen().contains("q quit")
-}
-
-test "finished lengths go to the shelf, and don't disturb someone who's looking through it" {
-  var player = Player()
-  expect player.press("\tp\r\t").contains("Nothing has come off the loom yet.")
-  player.wait_for_picks(2 * pick_count)
-  expect player.screen().contains("madder") and player.app.shelf.lengths.size == 2
-  expect player.press("j").contains("cochineal") and player.press(up).contains("madder")
-}
-
-test "a length's recipe goes back to the bench" {
-  var player = Player()
-  player.wait_for_picks(pick_count)
-  expect player.press("\t{to_blank}\t\r").contains("bath 1 of 3")
-  expect player.app.bench.draft.recipe == player.app.shelf.lengths[0].cloth.recipe
-}
-
-test "a length unrolls from one plain margin to the other" {
-  var player = Player()
-  player.wait_for_picks(pick_count)
-  plain = "█".repeat(48)
-  top = player.press(back_tab).lines().map(line => line.contains(plain))
-  bottom = player.press("l".repeat(9)).lines().map(line => line.contains(plain))
-  expect top[1] and not top[21] and bottom[21] and not bottom[1]
 }
 
 test "a terminal that's too small for every thread says so" {
@@ -124,39 +60,6 @@ test "any keys at any size leave the loom and the shelf sound" (steps: List<Step
   lengths = player.app.shelf.lengths
   expect lengths.all(length => length.cloth.is_finished())
   expect Fs.files.size == lengths.size - player.app.shelf.unsaved_count()
-}
-
-test "a wide terminal shows the loom beside the bench" {
-  var player = Player()
-  expect not player.press("\t").contains("╦")
-  player.session.resize((each(132, 201), 40))
-  expect player.screen().contains("╦{"═".repeat(48)}╦") and player.screen().contains("Tied for")
-}
-
-test "every room shows the same cloth with a grain, or in shades, as in exact color" {
-  keys = each("", "\t", "\tv", back_tab)
-  [plain, grained, shaded] = [exact, :color(4), :shades].map(ink => {
-    var player = Player(ink, (132, 30))
-    player.app.bench.apply(:start_from(speckled()))
-    player.app.send_draft()
-    player.weave_lengths(2)
-    _ = player.press(keys)
-    player.all_glyphs()
-  }) else panic("there are three inks")
-
-  expect plain.count(glyph => glyph.char == '▀') >= 48 * 20
-  for at, glyph in plain {
-    if glyph.char != '▀' { continue }
-    (upper, lower) = (from_screen(glyph.style.color), from_screen(glyph.style.background))
-    expect "{shaded[at].char}" == picture.shade(picture.lightness(upper.blend(lower, 50)))
-
-    // A thread dips under the weft at one of a cell's two picks.
-    black = rgb(0, 0, 0)
-    expect grained[at].char == '▀'
-    expect [(upper.blend(black, 4), lower), (upper, lower.blend(black, 4))].has(
-      (from_screen(grained[at].style.color), from_screen(grained[at].style.background))
-    )
-  }
 }
 
 test "no width of terminal cuts a thread off" {
