@@ -1,5 +1,5 @@
 import ./dye { Dye }
-import ./fold { Cell, Fold, cell_count }
+import ./fold { Fold, cell_count }
 import ./recipe { Bath }
 import ./samples { pulled }
 

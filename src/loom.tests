@@ -1,5 +1,5 @@
 import ./cloth { pick_count }
-import ./dye { Dye, undyed }
+import ./dye { Dye }
 import ./recipe { Bath, Slides, no_bindings }
 import ./samples { next_length }
 import ./tension { weight_count }

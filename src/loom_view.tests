@@ -1,5 +1,5 @@
 import system { FakeDisk }
-import ./player { Glyph, Player, at_bench, at_loom, exact, from_screen, left, picks_in, up }
+import ./player { Glyph, Player, at_bench, at_loom, from_screen, left, picks_in, up }
 import ./samples { speckled }
 
 with Fs, Disk, FileInfo, FileControl = FakeDisk.new()

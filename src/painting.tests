@@ -1,6 +1,6 @@
 // Whole sessions of painting, played by the keys and read off the screen.
 import system { FakeDisk }
-import ./dye { Color, Dye, rgb, undyed }
+import ./dye { Color, rgb, undyed }
 import ./patterns { Pattern }
 import ./player {
   Player, at_bench, back_tab, exact, from_screen, right, shift_left, shift_right, smallest,

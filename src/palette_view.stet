@@ -1,6 +1,6 @@
 // The palette, and the line that shows what's on the brush.
 import extra/term_ui as ui
-import extra/tui { Frame, Run, Style }
+import extra/tui { Frame, Style }
 import ./app { App }
 import ./dye { Dye }
 import ./keys { pressed_step, show_hints }

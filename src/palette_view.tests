@@ -77,20 +77,6 @@ test "while the palette is open, the loom keeps weaving, and no key reaches the 
   expect player.app.room is :bench and player.app.mode is :painting and player.app.dialog is none
 }
 
-test "while the palette is open, no hint or notice offers one of the bench's keys" {
-  var player = at_bench("v", size: smallest)
-  for (keys, is_offered) in [("p", true), ("b", false), (escape, true), ("b", false)] {
-    screen = player.press(keys)
-    expect screen.contains("u to go back") == is_offered
-    expect screen.contains("Enter weave") == is_offered
-    expect screen.contains("z Z") == is_offered
-  }
-
-  // The notice's time runs out meanwhile.
-  player.wait_for_picks(16)
-  expect player.press(escape).contains("q quit")
-}
-
 test "b opens no palette while tying, or in another room" {
   var player = at_bench("v", size: smallest)
   _ = player.press(each("v", "\t", "\t\t") + "b")

@@ -4,7 +4,7 @@ import extra/term_ui as ui
 import extra/tui { Run, display_width }
 import ./app { App }
 import ./cloth { Cloth, pick_count }
-import ./keys { is_typed, pressed_step, show_foot_hints }
+import ./keys { pressed_step, show_foot_hints }
 import ./loom_view { loom_width }
 import ./picture { Ink, muted, put_cloth, side_width, strong, swatch, wood }
 import ./recipe { Recipe }

@@ -4,7 +4,7 @@ import unicode
 import extra/tui
 import ./cloth { Shift }
 import ./dye { Color }
-import ./player { Player, at_loom, back_tab, exact, picks_in, saved_cloths, smallest, to_blank, up }
+import ./player { Player, at_loom, back_tab, exact, picks_in, smallest, to_blank, up }
 import ./samples { pulled, speckled }
 import ./storage
 
