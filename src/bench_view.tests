@@ -2,7 +2,8 @@ import system { FakeDisk }
 import ./dye { Color, undyed }
 import ./fold { Fold }
 import ./player {
-  Glyph, Player, at_bench, exact, from_screen, picks_in, shift_down, smallest, to_blank, to_cell,
+  Glyph, Player, at_bench, down, exact, from_screen, picks_in, right, shift_down, smallest,
+  to_blank, to_cell,
 }
 import ./samples { speckled }
 import ./recipe { Bath, Recipe, dips_at }
@@ -183,6 +184,13 @@ test "bindings are tied with Space, and dragged with Shift" {
   screen = player.press("\t{to_blank} l {shift_down}L")
   expect screen.contains("│╪╪╪╪││││") and screen.contains("│││╪▶╪█◀│")
   expect screen.contains("1. indigo    4 tied")
+}
+
+test "u goes back to the bath that was edited, and leaves the cursor where it is" {
+  var player = at_bench("{to_blank}a {right}{right}[{down}")
+  screen = player.press("u")
+  expect screen.contains("bath 2 of 2") and screen.contains("woad      0 tied")
+  expect (player.app.bench.bundle, player.app.bench.stretch) == (2, 1)
 }
 
 // Returns the recipe that goes to the loom after these keys, which start at the second of 5 baths.

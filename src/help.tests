@@ -1,5 +1,5 @@
 import system { FakeDisk }
-import ./player { Player, smallest }
+import ./player { Player, at_bench, escape, smallest }
 
 with Fs, Disk, FileInfo, FileControl = FakeDisk.new()
 
@@ -21,4 +21,12 @@ test "on the smallest terminal, the help shows every key" {
   }
 
   for key in "Home End Tab s - + q h j k l H J K L Esc".words() { expect words.has(key) }
+}
+
+test "each of Enter, q, ? and Esc closes the help, and does nothing else" {
+  var player = at_bench()
+  screen = player.screen()
+  expect player.press("?").contains("close this page")
+  expect player.press(each("\r", "q", "?", escape)) == screen
+  expect player.app.loom.waiting.is_empty() and not player.session.has_quit()
 }

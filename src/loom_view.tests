@@ -58,6 +58,15 @@ test "the loom weaves by itself, at the chosen pace" {
   expect player.screen().contains("pick 50 of 108")
 }
 
+test "the pace starts steady, and stops at racing and at slow" {
+  var player = Player()
+  expect player.screen().contains("of 108, steady")
+  for pace in ["brisk", "racing", "racing"] { expect player.press("=").contains("of 108, {pace}") }
+  for pace in ["brisk", "steady", "slow", "slow"] {
+    expect player.press("-").contains("of 108, {pace}")
+  }
+}
+
 test "the arrows and digits choose a weight and change its stones" {
   var player = Player()
   _ = player.press("{left}{up}{up}3j")
@@ -97,11 +106,21 @@ test "doing as the screen says evens every weight, from either of its limits" {
   expect player.press("2j7k").contains("tension ·↑····↓·")
 }
 
-test "the warps that are waiting are listed in their turn" {
+// Returns the lines below the heading "Next".
+fn Player.next_warps(edit self) -> List<Text> {
+  (_, some(next)) = @screen().cut_text("Next") else panic("there's no list")
+  next.lines()[1..].map(line => copy line)
+}
+
+test "with no warp waiting, the next is the same again" {
   var player = Player()
-  screen = player.press("\tp\rp\r\t\t")
-  (_, some(next)) = screen.cut_text("Next") else panic("there's no list")
-  expect next.lines()[1].contains("cochineal") and next.lines()[2].contains("logwood")
+  expect player.next_warps()[0].trim().starts_with("the same again")
+}
+
+test "the warps that are waiting are listed in their turn" {
+  var player = at_bench("p\rp\r\t\t")
+  next = player.next_warps()
+  expect next[0].contains("cochineal") and next[1].contains("logwood")
 }
 
 test "what was sent is woven as it was, whatever happens at the bench afterward" {

@@ -45,6 +45,17 @@ test "having nothing to undo is reported for another 6 seconds if u is pressed a
   player.expect_for_six_seconds("There's nothing to undo.")
 }
 
+test "a length that's finished while the last one's notice is up doesn't start it again" {
+  var player = Player()
+  player.finish_length()
+  player.wait(4s)
+  player.weave_lengths(1)
+  player.wait(1.9s)
+  expect player.screen().contains("A length has come off the loom")
+  player.wait(0.1s)
+  expect not player.has_notice()
+}
+
 test "a change of wording doesn't start a notice's time again" {
   var player = Player()
   expect player.press("\t\r").contains("+ hurries the loom")

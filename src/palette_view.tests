@@ -60,6 +60,16 @@ test "Esc keeps the old brush" {
   expect player.app.bench.brush == [:weld, :madder]
 }
 
+test "a brush of three dips opens the palette at plain cotton, which only Enter takes" {
+  var player = at_bench("{to_blank}aave")
+  expect player.screen().contains("] indigo, woad, weld")
+  _ = player.press("b")
+  player.expect_named("Swatch", "plain cotton", undyed)
+  expect player.press(escape).contains("] indigo, woad, weld")
+  _ = player.press("b\r")
+  player.expect_named("Brush", "plain cotton", undyed)
+}
+
 test "while the palette is open, the loom keeps weaving, and no key reaches the bench" {
   var player = at_bench("v", size: smallest)
   _ = player.press(" b")

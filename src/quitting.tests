@@ -2,7 +2,7 @@
 import io
 import system { FakeDisk }
 import ./cloth { pick_count }
-import ./player { Player, at_bench, at_loom, back_tab }
+import ./player { Player, at_bench, at_loom, back_tab, escape }
 
 with Fs, Disk, FileInfo, FileControl = FakeDisk.new()
 
@@ -79,4 +79,12 @@ test "q asks about a length whose file has gone, if it couldn't be saved again" 
   Fs.free_bytes = 0
   expect player.press("s").contains("Not saved")
   expect player.press("q").contains("1 unsaved length")
+}
+
+test "Esc closes the question as n does, and the work is still there" {
+  var player = at_bench(" ")
+  expect player.press("q").contains("Quit, and lose these?")
+  screen = player.press(each("n", escape))
+  expect not screen.contains("Quit,") and not player.session.has_quit()
+  expect screen.contains("weld      99 tied")
 }

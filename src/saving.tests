@@ -1,9 +1,11 @@
 // What s saves, and what the next start makes of the folder. storage.tests tries the disk itself.
 import io
+import json
 import system { FakeDisk }
 import ./cloth { pick_count }
 import ./patterns { Pattern }
 import ./player { Player, at_loom, back_tab, exact, picks_in, saved_cloths, tall, up }
+import ./samples { pulled, speckled }
 import ./storage
 
 with Fs, Disk, FileInfo, FileControl = FakeDisk.new()
@@ -111,4 +113,19 @@ test "a length with a slide of 5 picks is reported, and left off the shelf" {
   var player = Player(), later = restarted_with(edit player, `,"slides":[2,2,2,5,2,2,2,2,2,2,2,2]`)
   expect later.screen().contains("Left 1 file off the shelf. length-001.json")
   expect later.app.shelf.lengths.is_empty()
+}
+
+test "files that aren't whole lengths are counted, the first is named, and none is changed" {
+  length = pulled(speckled(), [0])
+  whole = json.encode(length)
+  Fs.write_file("cloth/length-001.json", whole)
+  Fs.write_file("cloth/a.json", whole.trim_suffix(",{json.encode(length.picks[107])}]}") + "]}")
+  Fs.write_file("cloth/b.json", "[")
+  files = copy Fs.files
+
+  var player = Player(saved: storage.load("cloth"))
+  expect player.screen()
+    .contains("Left 2 files off the shelf. a.json: part of the cloth is missing")
+  expect player.press(back_tab).contains("length-001") and player.app.shelf.lengths.size == 1
+  expect Fs.files == files
 }

@@ -4,7 +4,7 @@ import unicode
 import extra/tui
 import ./cloth { Shift }
 import ./dye { Color }
-import ./player { Player, at_loom, back_tab, exact, picks_in, smallest, to_blank, up }
+import ./player { Player, at_loom, back_tab, exact, picks_in, right, smallest, to_blank, up }
 import ./samples { pulled, speckled }
 import ./storage
 
@@ -93,6 +93,26 @@ test "at any height, each press unrolls a length further until its end is in sig
 
     expect shown == end
   }
+}
+
+// Returns the edge to the right of the cloth, from the top down.
+fn Player.edge(edit self) -> Text {
+  @glyphs().map(line => "{line[78].char}").filter(part => part is "┃" | "│").join("")
+}
+
+test "the edge beside a length marks the part that's in sight, unless all of it is" {
+  var player = Player()
+  player.weave_lengths(1)
+  _ = player.press(back_tab)
+  expect player.edge() == "┃".repeat(9) + "│".repeat(12)
+  _ = player.press(right)
+  expect player.edge() == "│".repeat(3) + "┃".repeat(8) + "│".repeat(10)
+  at_end = player.press(right.repeat(5))
+  expect player.edge() == "│".repeat(13) + "┃".repeat(8)
+  expect player.press(right) == at_end
+
+  player.session.resize((80, 57))
+  expect player.edge() == ""
 }
 
 test "a length is shown with its own recipe, and not the bench's" {

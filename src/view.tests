@@ -1,5 +1,6 @@
 import system { FakeDisk }
-import ./player { Player, back_tab, exact, picks_in }
+import ./patterns { Pattern }
+import ./player { Player, at_bench, back_tab, exact, picks_in }
 
 with Fs, Disk, FileInfo, FileControl = FakeDisk.new()
 
@@ -9,6 +10,21 @@ test "a terminal that's too small for every thread says so" {
   expect player.screen().contains("needs a terminal of 80 by 22")
   player.session.resize((80, 22))
   expect player.screen().contains("╦{"═".repeat(48)}╦")
+}
+
+test "a terminal that's too small takes none of a room's keys" {
+  var player = at_bench()
+  player.session.resize((60, 20))
+  expect player.screen().words().list().join(" ")
+    == "The loom needs a terminal of 80 by 22, and this is 60 by 20."
+
+  _ = player.press(" p\r")
+  player.session.resize((80, 24))
+  expect player.screen().contains("Tied for weld")
+  expect player.app.bench.draft.recipe == Pattern.lozenges.recipe()
+  expect player.app.loom.waiting.is_empty()
+  expect player.press("u").contains("There's nothing to undo.")
+  expect not player.is_asked_at_quit()
 }
 
 type Step = press(u8) | wait | resize(u8, u8)
