@@ -2,6 +2,7 @@
 import ./bench { Bench }
 import ./cloth { margin, pick_count }
 import ./loom { Loom }
+import ./notices { Board, Situation }
 import ./palette { Swatch }
 import ./patterns { Pattern }
 import ./recipe { Recipe }
@@ -32,15 +33,6 @@ pub type Mode = tying | painting
 
 pub type Dialog = help | quit | palette(Swatch)
 
-// A notice stays up while more keys are pressed, so one that offers a key is worded as it's shown.
-pub type Notice =
-  | plain(Text)  // one that offers no key
-  | opening
-  // `undo_count` is the bench's, just after the recipe was replaced.
-  | recipe_replaced(message: Text, undo_count: Size)
-  | sent(place_in_line: Size)
-  | length_finished
-
 pub data App {
   room: Room = :loom,
   loom: Loom,
@@ -50,9 +42,8 @@ pub data App {
   mode: Mode = :tying,
   pattern: Pattern = first_pattern,  // the page that the pattern book is open at
   shelf: Shelf,
-  unrolled: Size = 0,       // how many lines of the shelf's length have gone off the top
-  notice: Notice? = none,   // raised only by `announce`
-  notice_number: Size = 0,  // tells a notice from the one before, even if they read the same
+  unrolled: Size = 0,  // how many lines of the shelf's length have gone off the top
+  board: Board = Board(),
   dialog: Dialog? = none,
 }
 
@@ -61,13 +52,14 @@ pub fn App.new(seed: u64, saved: storage.Contents) -> App {
     loom: Loom(first_pattern.recipe(), seed),
     bench: Bench(first_pattern.recipe()),
     shelf: Shelf(saved.lengths),
-    notice: :opening,
   }
 
   for _ in 0..head_start { app.weave() }
   if saved.problems.first() is some(problem) {
     files = saved.problems.size.with_noun("file", "files")
-    app.announce(:plain("Left {files} off the shelf. {problem}"))
+    app.board.announce(:plain("Left {files} off the shelf. {problem}"))
+  } else {
+    app.board.announce(:opening)
   }
 
   app
@@ -99,28 +91,18 @@ pub fn App.weave(edit self) {
 
   // Someone who's looking through the shelf keeps their place.
   if @room is not :shelf { @shelf.select(@shelf.lengths.size - 1) }
-  if @notice is none { @announce(:length_finished) }
+  @board.announce(:length_finished)
 }
 
-fn App.announce(edit self, take notice: Notice) {
-  @notice = notice
-  @notice_number += 1
-}
-
-// Offers a key only if it would do as the notice says just now.
-pub fn App.wording(self, notice: Notice) -> Text {
-  match notice {
-    :plain(message) => message
-    :opening => "Keep the weights even with the arrows. Tab goes to the dye bench, and ? helps."
-    :recipe_replaced(message, undo_count)
-      if @room is :bench and undo_count == @bench.undo_count() => "{message} Press u to go back."
-    :recipe_replaced(message, _) => message
-    :sent(place) if @pace is :racing => "Dyed and sent. It's number {place} in line."
-    :sent(place) => "Dyed and sent. It's number {place} in line, and + hurries the loom."
-    :length_finished if @length_to_save() == @shelf.lengths.size - 1 =>
-      "A length has come off the loom and onto the shelf, where s saves it."
-    :length_finished => "A length has come off the loom. To save it, press End and then s."
-  }
+// Returns the words of the notice that's up, if there is one.
+pub fn App.notice_text(self) -> Text? {
+  notice = try @board.notice
+  notice.wording(Situation {
+    is_at_bench: @room is :bench,
+    undo_count: @bench.undo_count(),
+    can_hurry: @pace is not :racing,
+    would_save_newest: @length_to_save() == @shelf.lengths.size - 1,
+  })
 }
 
 pub fn App.move_weight(edit self, steps: i8) { @weight = (@weight + steps).floor_mod(weight_count) }
@@ -131,9 +113,7 @@ pub fn App.change_pace(edit self, steps: i8) {
 
 pub fn App.change_room(edit self, steps: i8) {
   @room = Room.all[(Int(@room) + steps).floor_mod(Room.all.size)]
-
-  // What it says is only true at the loom.
-  if @notice is some(:opening) { @notice = none }
+  @board.hear(:room_changed)
 }
 
 pub fn App.switch_mode(edit self) {
@@ -143,11 +123,10 @@ pub fn App.switch_mode(edit self) {
 pub fn App.open_palette(edit self) { @dialog = :palette(Swatch.for_brush(@bench.brush)) }
 
 pub fn App.undo(edit self) {
-  if not @bench.undo() { return @announce(:plain("There's nothing to undo.")) }
-
-  // The recipe that the notice tells of has left the bench.
-  if @notice is some(:recipe_replaced(_, undo_count)) and @bench.undo_count() < undo_count {
-    @notice = none
+  if @bench.undo() {
+    @board.hear(:undone(@bench.undo_count()))
+  } else {
+    @board.announce(:plain("There's nothing to undo."))
   }
 }
 
@@ -155,7 +134,9 @@ pub fn App.undo(edit self) {
 fn App.start_from(edit self, recipe: Recipe, message: Str) {
   is_new = recipe != @bench.draft.recipe
   @bench.apply(:start_from(recipe))
-  @announce(if is_new { :recipe_replaced(message, @bench.undo_count()) } else { :plain(message) })
+  @board.announce(
+    if is_new { :recipe_replaced(message, @bench.undo_count()) } else { :plain(message) }
+  )
 }
 
 pub fn App.next_pattern(edit self) {
@@ -167,7 +148,7 @@ pub fn App.send_draft(edit self) {
   claim @warps() == (old self).warps() + [old @bench.draft.recipe]
 
   @loom.send(@bench.draft.recipe)
-  @announce(:sent(@loom.waiting.size))
+  @board.announce(:sent(@loom.waiting.size))
 }
 
 pub fn App.reuse_recipe(edit self) {
@@ -184,16 +165,16 @@ fn App.length_to_save(self) -> Size? {
 
 pub fn App.save(edit self, folder: Path) {
   index = @length_to_save() else {
-    @announce(:plain("A length can be saved once it comes off the loom."))
+    @board.announce(:plain("A length can be saved once it comes off the loom."))
     return
   }
 
   name = @shelf.save(index, folder) catch e {
-    @announce(:plain("Not saved: {e}"))
+    @board.announce(:plain("Not saved: {e}"))
     return
   }
 
-  @announce(:plain("Saved as {name}, with its recipe."))
+  @board.announce(:plain("Saved as {name}, with its recipe."))
 }
 
 // Whether a recipe can be had again, from the pattern book or from a length on the shelf.

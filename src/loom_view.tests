@@ -45,7 +45,8 @@ test "at every pick, the loom shows each thread once, with its colors in order" 
   _ = player.press("kkk8jj{keys}")
   for _ in 0..pick_count + 20 {
     expect_true_picture(edit player, earlier)
-    if player.app.loom.advance() is some(length) { earlier = length.rows() }
+    player.weave_picks(1)
+    if player.app.shelf.lengths.last() is some(length) { earlier = length.cloth.rows() }
   }
 }
 

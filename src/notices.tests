@@ -220,7 +220,7 @@ fn Player.act(edit self, act: Act) {
     :last_pick => @weave_picks(pick_count - 1 - @app.loom.cloth.picks.size)
     :finish_length => {
       // A length is only announced if no other notice is up.
-      @app.notice = none
+      @app.board.hear(:time_ran_out)
       @weave_lengths(1)
     }
     :small_or_not => {
@@ -261,9 +261,9 @@ test "for as long as a notice offers a key, that key does what the notice says" 
     pick_time = player.app.pace.pick_time
     _ = player.press("+")
     expect player.app.pace.pick_time < pick_time
-  } else if player.app.notice is some(notice) {
+  } else if player.app.notice_text() is some(notice) {
     // A notice that makes some other offer needs a case above.
-    words = player.app.wording(notice).words().map(word => word.trim_chars(ascii_set(".,")))
+    words = notice.words().map(word => word.trim_chars(ascii_set(".,")))
     expect not words.any(word => word is "Press" | "press" | "Tab" | "u" | "s" | "+" | "?")
   }
 }

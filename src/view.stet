@@ -7,6 +7,7 @@ import ./cloth { pick_count }
 import ./help
 import ./keys { is_typed, show_hints }
 import ./loom_view
+import ./notices { notice_time }
 import ./palette_view
 import ./picture { Ink, muted }
 import ./shelf_view
@@ -14,13 +15,12 @@ import ./tension { weight_count }
 
 const min_columns = 80
 const min_rows = 22
-const notice_time = 6s
 
 // This runs again after every key or timer, so the state may change only inside a handler.
 pub fn show(edit app: App, ink: Ink, folder: Path) {
   // Each notice has a timer of its own, which runs whether or not the notice is in sight.
-  if app.notice is not none and ui.after("notice {app.notice_number}", notice_time) {
-    app.notice = none
+  if app.board.notice is not none and ui.after("notice {app.board.number}", notice_time) {
+    app.board.hear(:time_ran_out)
   }
 
   if ui.every("weave", app.pace.pick_time) { app.weave() }
@@ -102,7 +102,7 @@ fn show_footer(app: App) {
   // A dialog takes every key, so nothing else may offer one.
   if app.dialog is not none { return ui.label("") }
 
-  notice = app.notice else return show_hints([
+  notice = app.notice_text() else return show_hints([
     ("Tab", "next room"),
     ("s", "save a length"),
     ("- +", "pace"),
@@ -110,5 +110,5 @@ fn show_footer(app: App) {
     ("q", "quit"),
   ])
 
-  ui.text(app.wording(notice), style: Style { color: :cyan })
+  ui.text(notice, style: Style { color: :cyan })
 }
