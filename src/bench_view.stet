@@ -6,7 +6,7 @@ import ./bench { Bench, Edit }
 import ./cloth { Cloth, margin, picks_per_segment }
 import ./dye { Color, rgb }
 import ./fold { Cell, cell_count }
-import ./keys { is_typed, pressed_shifted_step, pressed_step, show_foot_hints, show_hints }
+import ./keys { Hint, is_typed, pressed_shifted_step, pressed_step, show_hints, unless_dialog }
 import ./loom_view { loom_width, show_loom }
 import ./palette_view { show_dips }
 import ./picture {
@@ -33,7 +33,7 @@ const edit_keys: List<(Char, Edit)> = [
   ('Z', :slide(-1)),
 ]
 
-const tying_hints: List<(Str, Str)> = [
+pub const tying_hints: List<Hint> = [
   ("Space", "tie"),
   ("Shift-arrow", "drag"),
   ("d", "dye"),
@@ -43,7 +43,7 @@ const tying_hints: List<(Str, Str)> = [
   ("Enter", "weave"),
 ]
 
-const painting_hints: List<(Str, Str)> = [
+pub const painting_hints: List<Hint> = [
   ("Space", "paint"),
   ("Shift-arrow", "drag"),
   ("o", "fill"),
@@ -65,13 +65,12 @@ pub fn show(edit app: App, ink: Ink) {
     ui.column(width: :fixed(loom_width), () => {
       if app.mode is :painting { show_dips("Brush", app.bench.brush, ink) }
       show_preview(app.bench, ink)
-      show_slide(app)
+      unless_dialog(app, () => show_slide(app.bench))
     })
 
     if columns >= wide_width { show_loom(app.loom, none, ink) }
   }))
 
-  show_foot_hints(app, if app.mode is :tying { tying_hints } else { painting_hints })
   handle_keys(edit app)
 }
 
@@ -200,12 +199,11 @@ fn show_baths(bench: Bench, ink: Ink) {
   })
 }
 
-fn show_slide(app: App) {
-  bench = app.bench
+fn show_slide(bench: Bench) {
   slide = bench.draft.recipe.slides[bench.bundle]
   way = if slide > 0 { "down" } else { "up" }
   state = if slide == 0 { "isn't slid" } else { "is slid {slide.abs()} {way}" }
-  show_foot_hints(app, [(" z Z", "bundle {bench.bundle + 1} {state}")])
+  show_hints([(" z Z", "bundle {bench.bundle + 1} {state}")])
 }
 
 // Returns how many rows of the preview a slide moves a segment's first pick down, and its last.

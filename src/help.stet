@@ -1,5 +1,6 @@
 // The page that explains the craft and lists every key.
 import extra/term_ui as ui
+import ./app { App }
 import ./keys { is_typed, show_hints }
 import ./picture { strong }
 
@@ -8,9 +9,7 @@ const introduction = """
   repeat and mirror what you tie. On the loom, uneven threads creep.
   """
 
-// Returns true when the page is closed.
-pub fn show() -> Bool {
-  var is_closed = false
+pub fn show(edit app: App) {
   ui.dialog("help", "Threads Dyed Before Weaving", width: :fixed(78), () => {
     ui.text(introduction)
     heading("Loom")
@@ -69,11 +68,9 @@ pub fn show() -> Bool {
     ])
     show_hints([("h j k l", "arrows"), ("H J K L", "Shift-arrows"), ("Esc", "close this page")])
     if ui.is_pressed(:escape) or ui.is_pressed(:enter) or is_typed('?') or is_typed('q') {
-      is_closed = true
+      app.dialog = none
     }
   })
-
-  is_closed
 }
 
 fn heading(title: Str) {

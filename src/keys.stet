@@ -1,4 +1,4 @@
-// The keys that every room shares, and the line that lists a room's keys.
+// The keys that every room shares, and the rows that offer keys to the player.
 import extra/term_ui as ui
 import extra/tui { Key, Run, Style }
 import ./app { App }
@@ -33,8 +33,11 @@ pub fn pressed_shifted_step() -> (i8, i8)? {
   none
 }
 
+// A key, and what it does.
+pub type Hint = (Str, Str)
+
 // Lists keys and what they do, on one row.
-pub fn show_hints(hints: [(Str, Str)]) {
+pub fn show_hints(hints: [Hint]) {
   var runs = List<Run>()
   for (key, action) in hints {
     runs.push(Run { text: key, style: Style { color: :yellow } })
@@ -44,7 +47,7 @@ pub fn show_hints(hints: [(Str, Str)]) {
   ui.styled_text(runs, wraps: false)
 }
 
-// The same, for a row at the foot of the screen. That's left blank while a dialog takes every key.
-pub fn show_foot_hints(app: App, hints: [(Str, Str)]) {
-  if app.dialog is none { show_hints(hints) } else { ui.label("") }
+// Shows a row that offers keys. While a dialog takes every key, the row is left blank.
+pub fn unless_dialog(app: App, show_row: fn()) {
+  if app.dialog is none { show_row() } else { ui.label("") }
 }

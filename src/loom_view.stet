@@ -3,7 +3,7 @@ import extra/term_ui as ui
 import extra/tui { Frame, Run, Style }
 import ./app { App }
 import ./cloth { Row, pick_count }
-import ./keys { is_typed, pressed_step, show_foot_hints }
+import ./keys { Hint, is_typed, pressed_step }
 import ./loom { Loom }
 import ./picture { Ink, muted, on_screen, put_cloth, side_width, strong, swatch, wood }
 import ./recipe { Recipe }
@@ -16,13 +16,18 @@ pub const loom_width = thread_count + 2
 const bare_warp_rows = 1
 const weight_rows = 4
 
+pub const hints: List<Hint> = [
+  ("←→ 1-8", "choose a weight"),
+  ("↑", "add a stone"),
+  ("↓", "take one off"),
+]
+
 pub fn show(edit app: App, ink: Ink) {
   ui.row(height: :fill, gap: 2, () => {
     ui.column(width: :fixed(side_width), () => show_progress(app, ink))
     show_loom(app.loom, app.weight, ink)
   })
 
-  show_foot_hints(app, [("←→ 1-8", "choose a weight"), ("↑", "add a stone"), ("↓", "take one off")])
   handle_keys(edit app)
 }
 

@@ -4,7 +4,7 @@ import extra/term_ui as ui
 import extra/tui { Run, display_width }
 import ./app { App }
 import ./cloth { Cloth, pick_count }
-import ./keys { pressed_step, show_foot_hints }
+import ./keys { Hint, pressed_step }
 import ./loom_view { loom_width }
 import ./picture { Ink, muted, put_cloth, side_width, strong, swatch, wood }
 import ./recipe { Recipe }
@@ -20,17 +20,17 @@ const list_width = side_width - 1
 const end_size = 7
 const name_width = 2 * end_size + 1
 
+pub const hints: List<Hint> = [
+  ("↑↓", "choose a length"),
+  ("←→", "unroll"),
+  ("Enter", "take its recipe to the bench"),
+]
+
 pub fn show(edit app: App, ink: Ink) {
   ui.with_size((_, height) => {
     handle_keys(edit app, height)
     ui.row(height: :fill, gap: 2, () => show_lengths(edit app, ink))
   })
-
-  show_foot_hints(app, [
-    ("↑↓", "choose a length"),
-    ("←→", "unroll"),
-    ("Enter", "take its recipe to the bench"),
-  ])
 }
 
 fn handle_keys(edit app: App, height: Size) {

@@ -5,7 +5,7 @@ import ./app { App, Room }
 import ./bench_view
 import ./cloth { pick_count }
 import ./help
-import ./keys { is_typed, show_hints }
+import ./keys { Hint, is_typed, show_hints, unless_dialog }
 import ./loom_view
 import ./notices { notice_time }
 import ./palette_view
@@ -15,6 +15,14 @@ import ./tension { weight_count }
 
 const min_columns = 80
 const min_rows = 22
+
+const general_hints: List<Hint> = [
+  ("Tab", "next room"),
+  ("s", "save a length"),
+  ("- +", "pace"),
+  ("?", "all keys"),
+  ("q", "quit"),
+]
 
 // This runs again after every key or timer, so the state may change only inside a handler.
 pub fn show(edit app: App, ink: Ink, folder: Path) {
@@ -43,8 +51,9 @@ pub fn show(edit app: App, ink: Ink, folder: Path) {
     if app.unsaved_work().is_empty() { ui.quit() } else { app.dialog = :quit }
   }
 
+  // Each dialog takes every key while it's open, and closes itself.
   match app.dialog {
-    some(:help) => if help.show() { app.dialog = none }
+    some(:help) => help.show(edit app)
     some(:quit) => confirm_quit(edit app)
     some(:palette(swatch)) => palette_view.show(edit app, swatch, ink)
     none => {}
@@ -61,7 +70,7 @@ fn show_room(edit app: App, ink: Ink, columns: Size) {
       :shelf => shelf_view.show(edit app, ink)
     }
 
-    show_footer(app)
+    show_foot(app)
   })
 }
 
@@ -98,17 +107,19 @@ fn show_header(app: App) {
   ui.styled_text(runs, wraps: false)
 }
 
-fn show_footer(app: App) {
-  // A dialog takes every key, so nothing else may offer one.
-  if app.dialog is not none { return ui.label("") }
+// The room's own keys, and below them the notice, or else the keys that work everywhere.
+fn show_foot(app: App) {
+  unless_dialog(app, () => show_hints(room_hints(app)))
+  unless_dialog(app, () => match app.notice_text() {
+    some(notice) => ui.text(notice, style: Style { color: :cyan })
+    none => show_hints(general_hints)
+  })
+}
 
-  notice = app.notice_text() else return show_hints([
-    ("Tab", "next room"),
-    ("s", "save a length"),
-    ("- +", "pace"),
-    ("?", "all keys"),
-    ("q", "quit"),
-  ])
-
-  ui.text(notice, style: Style { color: :cyan })
+fn room_hints(app: App) -> [Hint] {
+  match app.room {
+    :loom => loom_view.hints
+    :bench => if app.mode is :tying { bench_view.tying_hints } else { bench_view.painting_hints }
+    :shelf => shelf_view.hints
+  }
 }
