@@ -2,6 +2,7 @@
 import extra/term_ui as ui
 import extra/tui { Run, Style }
 import ./app { App, Room }
+import ./bench_keys
 import ./bench_view
 import ./cloth { pick_count }
 import ./help
@@ -119,7 +120,7 @@ fn show_foot(app: App) {
 fn room_hints(app: App) -> [Hint] {
   match app.room {
     :loom => loom_view.hints
-    :bench => if app.mode is :tying { bench_view.tying_hints } else { bench_view.painting_hints }
+    :bench => if app.mode is :tying { bench_keys.tying_hints } else { bench_keys.painting_hints }
     :shelf => shelf_view.hints
   }
 }
