@@ -1,19 +1,18 @@
 // The dye bench's room: the frame and the baths, beside the warp that they would make.
 import extra/term_ui as ui
-import extra/tui { Frame, Style }
-import ./app { App, Mode }
+import extra/tui { Style }
+import ./app { App }
 import ./bench { Bench }
 import ./bench_keys
 import ./cloth { Cloth, margin, picks_per_segment }
-import ./dye { Color, rgb }
-import ./fold { Cell, cell_count }
+import ./dye
+import ./fold
+import ./frame_view
 import ./keys { show_hints, unless_dialog }
 import ./loom_view { loom_width, show_loom }
 import ./palette_view { show_dips }
-import ./picture {
-  Ink, lightness, muted, on_screen, put_cloth, shade, side_width, solid, swatch, wood,
-}
-import ./recipe { Slide, color_after }
+import ./picture { Ink, put_cloth, side_width, swatch }
+import ./recipe { Slide }
 import ./warp { segment_count, thread_count }
 
 // With this many columns, there's room for the loom beside the preview.
@@ -22,7 +21,7 @@ pub const wide_width = side_width + 2 * (loom_width + 2)
 pub fn show(edit app: App, ink: Ink) {
   ui.with_size((columns, _) => ui.row(height: :fill, gap: 2, () => {
     ui.column(width: :fixed(side_width), () => {
-      show_frame(app.bench, app.mode, ink)
+      frame_view.show(app.bench, app.mode, ink)
       show_hints([("f", "across: {app.bench.draft.recipe.across.title}")])
       show_hints([("g", "along:  {app.bench.draft.recipe.along.title}")])
       show_baths(app.bench, ink)
@@ -38,83 +37,6 @@ pub fn show(edit app: App, ink: Ink) {
   }))
 
   bench_keys.handle(edit app)
-}
-
-// The border is drawn on the same canvas as the cells, since the cursor's pointers can lie on it.
-fn show_frame(bench: Bench, mode: Mode, ink: Ink) {
-  ui.canvas(height: :fixed(cell_count + 2), (edit frame) => {
-    match mode {
-      :tying =>
-        put_border(edit frame, "Tied for {bench.draft.current().dye.name}", "paint in colors")
-      :painting => put_border(edit frame, "Painting", "tie by hand")
-    }
-
-    for stretch in 0..cell_count {
-      for bundle in 0..cell_count { put_cell(edit frame, bench, mode, bundle, stretch, ink) }
-    }
-
-    put_cursor(edit frame, bench, mode, ink)
-  })
-}
-
-fn put_border(edit frame: Frame, title: Str, other_mode: Str) {
-  edge = "─".repeat(2 * cell_count)
-  frame.put(0, 0, "╭{edge}╮", wood)
-  frame.put(1, 0, " {title} ", wood)
-  for row in 1..=cell_count {
-    frame.put(0, row, "│", wood)
-    frame.put(2 * cell_count + 1, row, "│", wood)
-  }
-
-  frame.put(0, cell_count + 1, "╰{edge}╯", wood)
-  frame.put(1, cell_count + 1, " v", Style { color: :yellow })
-  frame.put(3, cell_count + 1, " {other_mode} ", muted)
-}
-
-// A cell is shown as it will come out of the chosen bath, or while painting, out of the last.
-fn cell_color(bench: Bench, mode: Mode, bundle: Cell, stretch: Cell) -> Color {
-  baths = bench.draft.recipe.baths
-  count = if mode is :tying { bench.draft.bath + 1 } else { baths.size }
-  color_after(baths[..count], bundle, stretch)
-}
-
-fn contrast(color: Color) -> Color {
-  if lightness(color) > 128 { rgb(0, 0, 0) } else { rgb(255, 255, 255) }
-}
-
-fn put_cell(edit frame: Frame, bench: Bench, mode: Mode, bundle: Cell, stretch: Cell, ink: Ink) {
-  (left, top) = (1 + 2 * bundle, 1 + stretch)
-  color = cell_color(bench, mode, bundle, stretch)
-  if mode is :painting { return frame.put_row(left, top, [solid(color, 2, ink)]) }
-
-  is_bound = bench.draft.current().bindings[stretch][bundle]
-  is_cursor = bundle == bench.bundle and stretch == bench.stretch
-  style = match ink {
-    :shades => Style { dim: not is_bound }
-    :color(_) | :numbered => Style {
-      color: on_screen(color.blend(contrast(color), if is_bound { 60 } else { 15 }), ink),
-      background: on_screen(color, ink),
-    }
-  }
-
-  frame.put(left, top, if is_bound { "╪╪" } else { "││" }, style)
-  if is_cursor and ink is :shades { frame.put(left + 1, top, shade(lightness(color)), Style {}) }
-}
-
-// The cursor is a pointer on each side of its cell. A neighbor's other half still shows all of it.
-fn put_cursor(edit frame: Frame, bench: Bench, mode: Mode, ink: Ink) {
-  for (pointer, neighbor, left) in [
-    ("▶", bench.bundle - 1, 2 * bench.bundle),
-    ("◀", bench.bundle + 1, 2 * bench.bundle + 3),
-  ] {
-    var style = Style { color: :yellow, bold: true }
-    if ink is not :shades and Cell.of(neighbor) is some(bundle) {
-      color = cell_color(bench, mode, bundle, bench.stretch)
-      (style.color, style.background) = (on_screen(contrast(color), ink), on_screen(color, ink))
-    }
-
-    frame.put(left, 1 + bench.stretch, pointer, style)
-  }
 }
 
 fn show_baths(bench: Bench, ink: Ink) {
