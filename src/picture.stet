@@ -17,6 +17,9 @@ pub table ink_for(support: ColorSupport) -> Ink {
 
 const black = rgb(0, 0, 0)
 
+// A row of text shows one pick above another.
+pub const picks_per_row = 2
+
 // The width of the column that each room has to the left of its cloth.
 pub const side_width = 26
 
