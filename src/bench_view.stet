@@ -1,14 +1,14 @@
 // The dye bench's room: the frame and the baths, beside the warp that they would make.
 import extra/term_ui as ui
-import extra/tui { Style }
 import ./app { App }
+import ./baths_view
 import ./bench { Bench }
 import ./bench_keys
 import ./frame_view
 import ./keys { show_hints, unless_dialog }
 import ./loom_view { loom_width, show_loom }
 import ./palette_view { show_dips }
-import ./picture { Ink, side_width, swatch }
+import ./picture { Ink, side_width }
 import ./preview_view
 
 // With this many columns, there's room for the loom beside the preview.
@@ -20,7 +20,7 @@ pub fn show(edit app: App, ink: Ink) {
       frame_view.show(app.bench, app.mode, ink)
       show_hints([("f", "across: {app.bench.draft.recipe.across.title}")])
       show_hints([("g", "along:  {app.bench.draft.recipe.along.title}")])
-      show_baths(app.bench, ink)
+      baths_view.show(app.bench.draft, ink)
     })
 
     ui.column(width: :fixed(loom_width), () => {
@@ -33,23 +33,6 @@ pub fn show(edit app: App, ink: Ink) {
   }))
 
   bench_keys.handle(edit app)
-}
-
-fn show_baths(bench: Bench, ink: Ink) {
-  baths = bench.draft.recipe.baths
-  show_hints([("[ ]", "bath {bench.draft.bath + 1} of {baths.size}")])
-  ui.canvas((edit frame) => {
-    first = max(bench.draft.bath + 1 - frame.rows, 0)
-    for row, bath in baths[first..].first_items(frame.rows) {
-      is_chosen = first + row == bench.draft.bath
-      label = "{first + row + 1}. {bath.dye.name.pad_end(10)}{bath.bound_count()} tied"
-      frame.put(0, row, if is_chosen { "▸" } else { " " }, Style { color: :yellow })
-      frame.put_row(2, row, [
-        swatch(bath.dye, ink),
-        tui.Run { text: " {label}", style: Style { bold: is_chosen } },
-      ])
-    }
-  })
 }
 
 fn show_slide(bench: Bench) {

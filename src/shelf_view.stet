@@ -1,12 +1,13 @@
 // The shelf's room: the finished lengths, with the chosen one unrolled beside its recipe.
 import unicode
 import extra/term_ui as ui
-import extra/tui { Run, display_width }
+import extra/tui { display_width }
 import ./app { App }
+import ./baths_view { bath_line }
 import ./cloth { Cloth, pick_count }
 import ./keys { Hint, pressed_step }
 import ./loom_view { loom_width }
-import ./picture { Ink, muted, put_cloth, side_width, strong, swatch, wood }
+import ./picture { Ink, muted, put_cloth, side_width, strong, wood }
 import ./recipe { Recipe }
 
 const lines_per_length = pick_count / 2
@@ -102,13 +103,7 @@ fn show_recipe(recipe: Recipe, ink: Ink) {
   if slid > 0 { ui.label("{slid.with_noun("bundle", "bundles")} slid") }
 
   for bath in recipe.baths.first_items(listed_baths) {
-    ui.styled_text(
-      [
-        swatch(bath.dye, ink),
-        Run { text: " {bath.dye.name.pad_end(10)}{bath.bound_count()} tied" },
-      ],
-      wraps: false,
-    )
+    ui.styled_text(bath_line(bath, ink), wraps: false)
   }
 
   unlisted = recipe.baths.size - listed_baths
