@@ -5,7 +5,7 @@ import ./app { Mode }
 import ./bench { Bench }
 import ./dye { Color, rgb }
 import ./fold { Cell, cell_count }
-import ./picture { Ink, lightness, muted, on_screen, shade, solid, wood }
+import ./picture { Ink, accent, lightness, muted, on_screen, pointer_style, shade, solid, wood }
 import ./recipe { color_after }
 
 // The border is drawn on the same canvas as the cells, since the cursor's pointers can lie on it.
@@ -66,17 +66,17 @@ fn threads_style(color: Color, is_bound: Bool, ink: Ink) -> Style {
 // The cursor is a pointer on each side of its cell. A neighbor's other half still shows all of it.
 fn put_cursor(edit frame: Frame, bench: Bench, mode: Mode, ink: Ink) {
   (left, top) = corner(bench.bundle, bench.stretch)
-  for (arrow, neighbor, column) in [
+  for (pointer, neighbor, column) in [
     ("▶", bench.bundle - 1, left - 1),
     ("◀", bench.bundle + 1, left + 2),
   ] {
-    var style = Style { color: :yellow, bold: true }
+    var style = pointer_style
     if ink is not :shades and Cell.of(neighbor) is some(bundle) {
       color = cell_color(bench, mode, bundle, bench.stretch)
       (style.color, style.background) = (on_screen(contrast(color), ink), on_screen(color, ink))
     }
 
-    frame.put(column, top, arrow, style)
+    frame.put(column, top, pointer, style)
   }
 }
 
@@ -90,7 +90,7 @@ fn put_border(edit frame: Frame, title: Str, other_mode: Str) {
   }
 
   frame.put(0, cell_count + 1, "╰{edge}╯", wood)
-  frame.put(1, cell_count + 1, " v", Style { color: :yellow })
+  frame.put(1, cell_count + 1, " v", accent)
   frame.put(3, cell_count + 1, " {other_mode} ", muted)
 }
 

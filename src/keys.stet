@@ -1,8 +1,8 @@
 // The keys that every room shares, and the rows that offer keys to the player.
 import extra/term_ui as ui
-import extra/tui { Key, Run, Style }
+import extra/tui { Key, Run }
 import ./app { App }
-import ./picture { muted }
+import ./picture { accent, muted }
 
 pub fn is_typed(char: Char) -> Bool { ui.is_pressed(:char(char)) }
 
@@ -40,7 +40,7 @@ pub type Hint = (Str, Str)
 pub fn show_hints(hints: [Hint]) {
   var runs = List<Run>()
   for (key, action) in hints {
-    runs.push(Run { text: key, style: Style { color: :yellow } })
+    runs.push(Run { text: key, style: accent })
     runs.push(Run { text: " {action}  ", style: muted })
   }
 

@@ -5,7 +5,7 @@ import ./app { App }
 import ./cloth { Row, pick_count }
 import ./keys { Hint, is_typed, pressed_step }
 import ./loom { Loom }
-import ./picture { Ink, muted, on_screen, put_cloth, side_width, strong, swatch, wood }
+import ./picture { Ink, muted, on_screen, put_cloth, side_width, strong, dye_dot, wood }
 import ./recipe { Recipe }
 import ./tension { Weight, threads_per_weight, weight_count }
 import ./warp { thread_count }
@@ -61,7 +61,7 @@ fn show_progress(app: App, ink: Ink) {
 fn show_dyes(recipe: Recipe, ink: Ink) {
   var runs = List<Run>()
   for bath in recipe.baths {
-    runs.push(swatch(bath.dye, ink))
+    runs.push(dye_dot(bath.dye, ink))
     runs.push(Run { text: "{bath.dye.name} " })
   }
 

@@ -5,7 +5,7 @@ import ./app { App }
 import ./dye { Dye }
 import ./keys { pressed_step, show_hints }
 import ./palette { Swatch, line_count, row_size }
-import ./picture { Ink, muted, solid, strong }
+import ./picture { Ink, muted, pointer_style, solid, strong }
 import ./recipe { color_of }
 
 const label_width = 14
@@ -19,7 +19,7 @@ pub fn show(edit app: App, current: Swatch, ink: Ink) {
     ui.label("Each row is a first dip, and each column a second.", style: muted)
     ui.label("")
     ui.canvas(height: :fixed(2), (edit frame) => put_headings(edit frame, current))
-    ui.canvas(height: :fixed(line_count), (edit frame) => put_swatches(edit frame, current, ink))
+    ui.canvas(height: :fixed(line_count), (edit frame) => put_rows(edit frame, current, ink))
     ui.label("")
     show_dips("Swatch", current.dips(), ink)
     show_hints([("arrows", "move"), ("Enter", "take it"), ("Esc", "keep the old brush")])
@@ -45,12 +45,12 @@ fn put_headings(edit frame: Frame, current: Swatch) {
   }
 }
 
-fn put_swatches(edit frame: Frame, current: Swatch, ink: Ink) {
+fn put_rows(edit frame: Frame, current: Swatch, ink: Ink) {
   for row in 0..line_count {
     style = if row == current.row { strong } else { muted }
     frame.put(0, row, line_name(row, "plain cotton"), style)
     for column in 0..row_size(row) {
-      put_sample(
+      put_swatch(
         edit frame,
         label_width + column * column_width,
         row,
@@ -61,13 +61,12 @@ fn put_swatches(edit frame: Frame, current: Swatch, ink: Ink) {
   }
 
   left = label_width + current.column * column_width
-  pointer = Style { color: :yellow, bold: true }
-  frame.put(left - 1, current.row, "▶", pointer)
-  frame.put(left + swatch_width, current.row, "◀", pointer)
+  frame.put(left - 1, current.row, "▶", pointer_style)
+  frame.put(left + swatch_width, current.row, "◀", pointer_style)
 }
 
 // Draws the color that these dips give. The brackets show where it is even if it's nearly black.
-fn put_sample(edit frame: Frame, left: Int, top: Int, dips: [Dye], ink: Ink) {
+fn put_swatch(edit frame: Frame, left: Int, top: Int, dips: [Dye], ink: Ink) {
   frame.put(left - 1, top, "[", muted)
   frame.put_row(left, top, [solid(color_of(dips), swatch_width, ink)])
   frame.put(left + swatch_width, top, "]", muted)
@@ -77,7 +76,7 @@ fn put_sample(edit frame: Frame, left: Int, top: Int, dips: [Dye], ink: Ink) {
 pub fn show_dips(title: Str, dips: [Dye], ink: Ink) {
   ui.canvas(height: :fixed(1), (edit frame) => {
     frame.put(0, 0, title, strong)
-    put_sample(edit frame, title.size + 2, 0, dips, ink)
+    put_swatch(edit frame, title.size + 2, 0, dips, ink)
     left = title.size + 2 + column_width
     frame.put(left, 0, names(dips, frame.columns - left), Style {})
   })

@@ -27,12 +27,19 @@ pub const wood = Style { color: :rgb(190, 140, 84) }
 pub const muted = Style { dim: true }
 pub const strong = Style { bold: true }
 
+// For a key's name, or a mark on what's chosen.
+pub const accent = Style { color: :yellow }
+
+// For the ▶ and ◀ on either side of a cursor.
+pub const pointer_style = Style { ..accent, bold: true }
+
 pub fn on_screen(color: Color, ink: Ink) -> tui.Color {
   if ink is :numbered { return :numbered(xterm.number_for(color)) }
   :rgb(color.red, color.green, color.blue)
 }
 
-pub fn swatch(dye: Dye, ink: Ink) -> Run {
+// Returns the dot that stands for a bath, in the color of the dye itself.
+pub fn dye_dot(dye: Dye, ink: Ink) -> Run {
   Run { text: "●", style: Style { color: on_screen(dye.color, ink) } }
 }
 
@@ -62,30 +69,39 @@ pub fn solid(color: Color, width: Size, ink: Ink) -> Run {
 
 // Draws the rows downward from `top`, two to a row of text. An odd one at the end is left out.
 pub fn put_cloth(edit frame: Frame, left: Int, top: Int, rows: [Row], ink: Ink) {
-  // Numbering a color takes a search, and thousands of cells share a few colors.
-  var known = Map<Color, tui.Color>()
-  for line in 0..rows.size / 2 {
-    for column, upper in rows[2 * line] {
-      lower = rows[2 * line + 1][column]
-      (text, style) = match ink {
-        :color(grain) => (
-          "▀",
-          Style {
-            color: on_screen(upper.blend(black, if column % 2 == 0 { 0 } else { grain }), ink),
-            background: on_screen(lower.blend(black, if column % 2 == 0 { grain } else { 0 }), ink),
-          },
-        )
-        :numbered => (
-          "▀",
-          Style {
-            color: known.get_or_insert_by(upper, () => on_screen(upper, ink)),
-            background: known.get_or_insert_by(lower, () => on_screen(lower, ink)),
-          },
-        )
-        :shades => (shade(lightness(upper.blend(lower, 50))), Style {})
-      }
-
+  var pen = Pen { ink }
+  for line in 0..rows.size / picks_per_row {
+    (uppers, lowers) = (rows[picks_per_row * line], rows[picks_per_row * line + 1])
+    for column, upper in uppers {
+      (text, style) = pen.cell(upper, lowers[column], column)
       frame.put(left + column, top + line, text, style)
     }
+  }
+}
+
+// Numbering a color takes a search, and thousands of cells share a few colors. So a pen keeps those
+// that it has numbered. Its methods run for every cell, which is why they're inline.
+type Pen { ink: Ink, numbered: Map<Color, tui.Color> = Map() }
+
+inline fn Pen.color(edit self, color: Color) -> tui.Color {
+  if @ink is not :numbered { return on_screen(color, @ink) }
+  @numbered.get_or_insert_by(color, () => on_screen(color, :numbered))
+}
+
+// Returns the character and the style that show two picks of the thread in this column.
+inline fn Pen.cell(edit self, upper: Color, lower: Color, column: Int) -> (Str, Style) {
+  if @ink is :shades { return (shade(lightness(upper.blend(lower, 50))), Style {}) }
+
+  (above, below) = grained(upper, lower, column, @ink)
+  ("▀", Style { color: @color(above), background: @color(below) })
+}
+
+// A thread dips under the weft at every other pick, and its neighbors at the picks between.
+fn grained(upper: Color, lower: Color, column: Int, ink: Ink) -> (Color, Color) {
+  :color(grain) = ink else return (upper, lower)
+  if column % 2 == 0 {
+    (upper, lower.blend(black, grain))
+  } else {
+    (upper.blend(black, grain), lower)
   }
 }

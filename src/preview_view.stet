@@ -1,12 +1,12 @@
 // The bench's preview of the warp that its recipe would make. Marks on the edges point at every
 // place that the cursor's cell unfolds and slides to.
 import extra/term_ui as ui
-import extra/tui { Frame, Style }
+import extra/tui { Frame }
 import ./bench { Bench }
 import ./cloth { Cloth, margin, picks_per_segment }
 import ./fold { Cell, Place }
 import ./loom_view { loom_width }
-import ./picture { Ink, picks_per_row, put_cloth }
+import ./picture { Ink, accent, picks_per_row, put_cloth }
 import ./recipe { Recipe, Slide }
 import ./warp { segment_count, thread_count }
 
@@ -15,8 +15,6 @@ import ./warp { segment_count, thread_count }
 data Rows { start: Int, end: Int }
 
 fn Rows.size(self) -> Int { @end - @start }
-
-const mark = Style { color: :yellow }
 
 pub fn show(bench: Bench, ink: Ink) {
   recipe = bench.draft.recipe
@@ -81,12 +79,12 @@ fn put_warp(edit frame: Frame, recipe: Recipe, shown: Rows, ink: Ink) {
 
 fn mark_threads(edit frame: Frame, recipe: Recipe, bundle: Cell) {
   for column in 0..thread_count {
-    if recipe.across.locate(column).0 == bundle { frame.put(1 + column, 0, "▾", mark) }
+    if recipe.across.locate(column).0 == bundle { frame.put(1 + column, 0, "▾", accent) }
   }
 }
 
 fn mark_rows(edit frame: Frame, marked: Rows, shown: Rows) {
   for row in max(marked.start, shown.start)..min(marked.end, shown.end) {
-    frame.put(0, 1 + row - shown.start, "▸", mark)
+    frame.put(0, 1 + row - shown.start, "▸", accent)
   }
 }
