@@ -22,6 +22,28 @@ pub const hints: List<Hint> = [
   ("↓", "take one off"),
 ]
 
+// How a weight's threads hang. `mark` says which way its stones have to go.
+table Strain | mark: Str | cords: Str {
+  slack      | "↑"       | "╰╮()╭╯"
+  even       | "·"       | "╰─╮╭─╯"
+  tight      | "↓"       | "╚═╗╔═╝"
+}
+
+fn strain_of(excess: Int) -> Strain {
+  if excess < 0 { :slack } else if excess > 0 { :tight } else { :even }
+}
+
+table strain_style(stones_out: Int) -> Style {
+  0     => Style { color: :green, dim: true }
+  1..=2 => Style { color: :yellow }
+  else  => Style { color: :red }
+}
+
+// Returns one character that says which way a weight has to go.
+pub fn strain_mark(excess: Int) -> Run {
+  Run { text: strain_of(excess).mark, style: strain_style(excess.abs()) }
+}
+
 pub fn show(edit app: App, ink: Ink) {
   ui.row(height: :fill, gap: 2, () => {
     ui.column(width: :fixed(side_width), () => show_progress(app, ink))
@@ -69,9 +91,12 @@ fn show_dyes(recipe: Recipe, ink: Ink) {
 }
 
 fn advice(excess: Int) -> Text {
-  if excess == 0 { return "Even. Leave it be." }
   stones = excess.abs().with_noun("stone", "stones")
-  if excess < 0 { "Slack. Add {stones}." } else { "Tight. Take off {stones}." }
+  match strain_of(excess) {
+    :slack => "Slack. Add {stones}."
+    :even => "Even. Leave it be."
+    :tight => "Tight. Take off {stones}."
+  }
 }
 
 // `selected` is the weight to point at.
@@ -118,39 +143,15 @@ fn put_shuttle(edit frame: Frame, top: Int, woven: Size) {
   frame.put(1 + stop * (thread_count - shuttle.char_count()) / stops, top, shuttle, wood)
 }
 
-table strain_color(stones_out: Int) -> tui.Color {
-  0     => :green
-  1..=2 => :yellow
-  else  => :red
-}
-
-fn strain_style(excess: Int) -> Style {
-  Style { color: strain_color(excess.abs()), dim: excess == 0 }
-}
-
-// Returns one character that says which way a weight has to go.
-pub fn strain_mark(excess: Int) -> Run {
-  Run {
-    text: if excess < 0 { "↑" } else if excess > 0 { "↓" } else { "·" },
-    style: strain_style(excess),
-  }
-}
-
 fn put_weight(edit frame: Frame, loom: Loom, weight: Weight, is_selected: Bool) {
   left = 1 + weight * threads_per_weight
   top = frame.rows - weight_rows
   excess = loom.tension.excess(weight)
-  strain = strain_style(excess)
-  cords = if excess < 0 { "╰╮()╭╯" } else if excess > 0 { "╚═╗╔═╝" } else { "╰─╮╭─╯" }
+  (strain, style) = (strain_of(excess), strain_style(excess.abs()))
   stone = Style { color: if is_selected { :yellow } else { :usual }, dim: not is_selected }
 
-  frame.put(left, top, cords, strain)
+  frame.put(left, top, strain.cords, style)
   frame.put(left + 1, top + 1, " {loom.tension.loads[weight]}● ", Style { ..stone, reverse: true })
-  frame.put(
-    left,
-    top + 2,
-    if excess < 0 { " slack" } else if excess > 0 { " tight" } else { " even" },
-    strain,
-  )
+  frame.put(left, top + 2, " {strain.name}", style)
   frame.put(left + 1, top + 3, if is_selected { "[{weight + 1}]" } else { " {weight + 1}" }, stone)
 }
