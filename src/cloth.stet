@@ -81,9 +81,7 @@ pub fn Cloth.weave(edit self, pulls: Shifts) {
   claim every column in 0..thread_count { @followed(column, pulls[column]) }
 
   var shifts = pulls
-  for column in 0..thread_count {
-    shifts[column] = crept(@shift(pick_count - 1, column), pulls[column])
-  }
+  for column in 0..thread_count { shifts[column] = crept(@latest_shift(column), pulls[column]) }
 
   @picks.push(shifts)
 }
@@ -92,10 +90,15 @@ fn crept(shift: Shift, pull: Shift) -> Shift {
   Shift(Int(pull).clamp(Int(shift) - max_creep, Int(shift) + max_creep))
 }
 
+// Returns where the last pick left a thread, or before the first, its slid place.
+fn Cloth.latest_shift(self, column: Place) -> Shift {
+  newest = @picks.last() else return slid_place(@recipe.slide_at(column))
+  newest[column]
+}
+
 // The part of a thread that isn't woven yet hangs from where the last pick left it.
 fn Cloth.shift(self, pick: Pick, column: Place) -> Shift {
-  if @picks.is_empty() { return slid_place(@recipe.slide_at(column)) }
-  @picks[min(pick, @picks.size - 1)][column]
+  if pick < @picks.size { @picks[pick][column] } else { @latest_shift(column) }
 }
 
 // Returns the point of a thread that lies at the top of a pick.

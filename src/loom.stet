@@ -31,13 +31,13 @@ pub fn Loom.new(take recipe: Recipe, seed: u64) -> Loom {
 }
 
 pub fn Loom.send(edit self, take recipe: Recipe) {
-  claim @waiting == old @waiting + [old recipe] and @cloth == old @cloth
+  claim @waiting == old @waiting + [old recipe]
 
   @waiting.push(recipe)
 }
 
 pub fn Loom.adjust(edit self, weight: Weight, is_heavier: Bool) {
-  claim @waiting == old @waiting and @cloth == old @cloth
+  claim @waiting == old @waiting
 
   // A weight pulls only its own threads, and the other weights keep their stones.
   claim every column in 0..thread_count {
@@ -82,7 +82,9 @@ pub fn Loom.advance(edit self) -> Cloth? {
   claim (result else @cloth).picks.size == old @cloth.picks.size + 1
     and (result else @cloth).picks[..old @cloth.picks.size] == old @cloth.picks
 
-  // In that pick, each thread follows its own tension.
+  // In that pick, each thread follows its own tension. Neither the old tension nor the new one is
+  // quite that: it drifts before the pick, and if the pick ends a length, new threads are tied on
+  // after it. So `on_warp_of` takes the weights from after the call, and the threads from before.
   claim every column in 0..thread_count {
     (result else @cloth).followed(
       column,

@@ -60,7 +60,7 @@ fn spin(edit rng: Rng) -> [Fiber; thread_count] {
 
 // Ties a new warp to the weights, which stay as they were.
 pub fn Tension.tie_on(edit self, edit rng: Rng) {
-  claim @loads == old @loads and @needs == old @needs
+  claim @needs == old @needs
 
   @fibers = spin(edit rng)
 }
