@@ -2,7 +2,8 @@
 // or its cells are painted in their finished colors.
 import ./dye { Dye }
 import ./fold { Cell, cell_count }
-import ./recipe { Bath, Recipe, Slide, dips_at, dyes_reaching, no_bindings }
+import ./grid { nowhere }
+import ./recipe { Bath, Recipe, Slide, dips_at, dyes_reaching }
 import ./stroke { is_painted, is_tidy, one_cell, painted, patch }
 
 // A recipe, and which of its baths the frame shows the bindings for.
@@ -77,7 +78,8 @@ pub fn Bench.apply(edit self, change: Edit) {
       and every index, bath in @draft.recipe.baths {
         every stretch in 0..cell_count {
           every bundle in 0..cell_count {
-            bath.bindings[stretch][bundle] == before.recipe.baths[index].bindings[stretch][bundle]
+            bath.bindings.has(bundle, stretch)
+                == before.recipe.baths[index].bindings.has(bundle, stretch)
               or (index == before.bath and stretch == @stretch and bundle == @bundle)
           }
         }
@@ -85,9 +87,14 @@ pub fn Bench.apply(edit self, change: Edit) {
   }
 
   // Space turns its cell over, and a drag copies the cell that it left.
-  spec was_bound = before.current().bindings[old @stretch][old @bundle]
-  claim if change is :toggle_binding { @draft.current().bindings[@stretch][@bundle] != was_bound }
-  claim if change is :carry(_, _) { @draft.current().bindings[@stretch][@bundle] == was_bound }
+  spec was_bound = before.current().bindings.has(old @bundle, old @stretch)
+  claim if change is :toggle_binding {
+    @draft.current().bindings.has(@bundle, @stretch) != was_bound
+  }
+
+  claim if change is :carry(_, _) {
+    @draft.current().bindings.has(@bundle, @stretch) == was_bound
+  }
 
   // A stroke gives its cells the brush's dips, and every other cell keeps its own.
   claim if change is :paint | :paint_next(_, _) {
@@ -145,12 +152,12 @@ pub fn Bench.apply(edit self, change: Edit) {
   }
 
   var recipe = @draft.recipe, at = @draft.bath
-  is_bound = @draft.current().bindings[@stretch][@bundle]
+  is_bound = @draft.current().bindings.has(@bundle, @stretch)
   match change {
-    :toggle_binding => recipe.baths[at].bindings[@stretch][@bundle] = not is_bound
+    :toggle_binding => recipe.baths[at].bindings.set(@bundle, @stretch, not is_bound)
     :carry(across, down) => {
       @move_cursor(across, down)
-      recipe.baths[at].bindings[@stretch][@bundle] = is_bound
+      recipe.baths[at].bindings.set(@bundle, @stretch, is_bound)
     }
     :paint => (recipe, at) = painted(recipe, at, one_cell(@bundle, @stretch), @brush)
     :paint_next(across, down) => {
@@ -158,10 +165,8 @@ pub fn Bench.apply(edit self, change: Edit) {
       (recipe, at) = painted(recipe, at, one_cell(@bundle, @stretch), @brush)
     }
     :fill => (recipe, at) = painted(recipe, at, patch(recipe.baths, @bundle, @stretch), @brush)
-    :invert_bindings => for edit row in recipe.baths[at].bindings {
-      for edit cell in row { cell = not cell }
-    }
-    :clear_bindings => recipe.baths[at].bindings = no_bindings
+    :invert_bindings => recipe.baths[at].bindings.invert()
+    :clear_bindings => recipe.baths[at].bindings = nowhere
     :change_dye(steps) => recipe.baths[at].dye = recipe.baths[at].dye.rotated(steps)
     :add_bath => {
       // Bindings stay on from one bath to the next, until they're untied.

@@ -12,7 +12,7 @@ fn dyes(bench: Bench) -> List<Dye> { bench.draft.recipe.baths.map(bath => bath.d
 // Returns the bundle and the stretch of each binding.
 fn knots(bath: Bath) -> List<(Int, Int)> {
   var found = List<(Int, Int)>()
-  for stretch, row in bath.bindings {
+  for stretch, row in bath.bindings.value {
     for bundle, is_bound in row {
       if is_bound { found.push((bundle, stretch)) }
     }

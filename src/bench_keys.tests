@@ -1,6 +1,7 @@
 import system { FakeDisk }
 import ./dye { undyed }
 import ./dyeing_model { dyed }
+import ./grid { Grid }
 import ./player { Player, at_bench, down, right, shift_down, to_blank }
 import ./recipe { Bath, Recipe, dips_at }
 import ./samples { speckled }
@@ -36,8 +37,8 @@ test "each key changes the chosen bath, and leaves the others in their order" {
   expect sent_after("a").baths == [a, b, Bath { ..b, dye: :weld }, c, d, e]
   expect sent_after("d").baths == [a, Bath { ..b, dye: :weld }, c, d, e]
   expect sent_after("D").baths == [a, Bath { ..b, dye: :indigo }, c, d, e]
-  expect sent_after("c").baths == [a, Bath { ..b, bindings: [[false; 12]; 12] }, c, d, e]
-  expect sent_after("ci").baths == [a, Bath { ..b, bindings: [[true; 12]; 12] }, c, d, e]
+  expect sent_after("c").baths == [a, Bath { ..b, bindings: Grid([[false; 12]; 12]) }, c, d, e]
+  expect sent_after("ci").baths == [a, Bath { ..b, bindings: Grid([[true; 12]; 12]) }, c, d, e]
   expect sent_after("ii") == speckled()
 }
 

@@ -1,13 +1,13 @@
 import ./dye { Dye }
 import ./fold { Fold, cell_count }
+import ./grid { cells_where }
 import ./recipe { Bath }
 import ./samples { pulled }
 
 // Each stretch is unbound in a bath of its own, so it differs from its neighbors.
 fn stripes(slide: Slide = 0) -> Recipe {
   baths = List.filled_by(cell_count, stretch => {
-    var bindings = [[true; cell_count]; cell_count]
-    bindings[stretch] = [false; cell_count]
+    bindings = cells_where((_, other) => other != stretch)
     Bath { dye: Dye.all[stretch % Dye.all.size], bindings }
   })
 

@@ -40,7 +40,7 @@ fn put_tying(edit frame: Frame, bench: Bench, ink: Ink) {
 // Draws a cell as two threads, which are crossed if the cell is bound.
 fn put_threads(edit frame: Frame, bench: Bench, bundle: Cell, stretch: Cell, ink: Ink) {
   color = cell_color(bench, :tying, bundle, stretch)
-  is_bound = bench.draft.current().bindings[stretch][bundle]
+  is_bound = bench.draft.current().bindings.has(bundle, stretch)
   style = threads_style(color, is_bound, ink)
   (left, top) = corner(bundle, stretch)
 

@@ -18,7 +18,7 @@ fn expect_true_frame(edit player: Player, baths: [Bath], cursor: (Cell, Cell)) {
   for stretch in 0..12 {
     for bundle in 0..12 {
       color = dyed(baths, bundle, stretch)
-      binding = if baths[baths.size - 1].bindings[stretch][bundle] { '╪' } else { '│' }
+      binding = if baths[baths.size - 1].bindings.has(bundle, stretch) { '╪' } else { '│' }
       for half, glyph in lines[2 + stretch][2 + 2 * bundle..][..2] {
         if player.ink is :shades and (bundle, stretch) == cursor and half == 1 {
           expect "{glyph.char}" == shade(lightness(color))

@@ -1,11 +1,12 @@
 import ./cloth { pick_count }
 import ./dye { Dye }
-import ./recipe { Bath, Slides, no_bindings }
+import ./grid { nowhere }
+import ./recipe { Bath, Slides }
 import ./samples { next_length }
 import ./tension { weight_count }
 
 fn plain(dye: Dye) -> Recipe {
-  Recipe { across: :flat, along: :flat, baths: [Bath { dye, bindings: no_bindings }] }
+  Recipe { across: :flat, along: :flat, baths: [Bath { dye, bindings: nowhere }] }
 }
 
 fn total_shift(length: Cloth) -> Int {

@@ -1,7 +1,8 @@
 // A book of recipes to start from.
 import ./dye { Dye }
 import ./fold { Fold, cell_count }
-import ./recipe { Bath, Bindings, Recipe, no_bindings }
+import ./grid { Grid, nowhere }
+import ./recipe { Bath, Recipe }
 
 // A letter for each cell of the frame.
 type Chart = [Str; cell_count]
@@ -15,10 +16,10 @@ fn from_chart(chart: Chart, across: Fold, along: Fold, baths: [(Dye, Str)]) -> R
   }
 }
 
-fn bound(chart: Chart, open: Str) -> Bindings {
-  var bindings = no_bindings
+fn bound(chart: Chart, open: Str) -> Grid {
+  var bindings = nowhere
   for stretch, row in chart {
-    for bundle, letter in row.bytes { bindings[stretch][bundle] = not open.bytes.has(letter) }
+    for bundle, letter in row.bytes { bindings.set(bundle, stretch, not open.bytes.has(letter)) }
   }
 
   bindings
@@ -105,7 +106,7 @@ pub fn Pattern.recipe(self) -> Recipe {
     :blank => Recipe {
       across: :mirror_twice,
       along: :mirror_twice,
-      baths: [Bath { dye: :indigo, bindings: no_bindings }],
+      baths: [Bath { dye: :indigo, bindings: nowhere }],
     }
   }
 }
@@ -116,8 +117,8 @@ test "every chart is as wide as the frame" {
 
 test "a chart's letter is unbound only in the baths that name it" {
   baths = Pattern.lozenges.recipe().baths
-  expect baths.map(bath => bath.bindings[0][2]) == [false, false, true]
-  expect baths.map(bath => bath.bindings[0][3]) == [true, true, true]
+  expect baths.map(bath => bath.bindings.has(2, 0)) == [false, false, true]
+  expect baths.map(bath => bath.bindings.has(3, 0)) == [true, true, true]
 }
 
 test "every pattern is different" {

@@ -2,16 +2,12 @@
 // bundle is then slid.
 import ./dye { Color, Dye, undyed }
 import ./fold { Cell, Fold, Place, cell_count }
+import ./grid { Grid }
 
-// Whether each cell of the frame is bound, by stretch and then by bundle.
-pub type Bindings = [[Bool; cell_count]; cell_count]
+// `bindings` has the cells that are bound for this bath, which its dye doesn't reach.
+pub data Bath { dye: Dye, bindings: Grid }
 
-pub const no_bindings: Bindings = [[false; cell_count]; cell_count]
-pub const tied_everywhere: Bindings = [[true; cell_count]; cell_count]
-
-pub data Bath { dye: Dye, bindings: Bindings }
-
-pub fn Bath.bound_count(self) -> Int { @bindings.sum(row => row.count(is_bound => is_bound)) }
+pub fn Bath.bound_count(self) -> Int { @bindings.count() }
 
 // How many picks a bundle is slid down the cloth, once it's dyed and unfolded. Up is negative.
 const max_slide = 4
@@ -49,14 +45,14 @@ pub fn color_of(dips: [Dye]) -> Color {
 
 // The dyes of the baths in which this stretch of this bundle is unbound.
 pub spec fn dyes_reaching(baths: [Bath], bundle: Cell, stretch: Cell) -> [Dye] {
-  baths.filter(bath => not bath.bindings[stretch][bundle]).map(bath => bath.dye)
+  baths.filter(bath => not bath.bindings.has(bundle, stretch)).map(bath => bath.dye)
 }
 
 // Returns a cell's dips.
 pub fn dips_at(baths: [Bath], bundle: Cell, stretch: Cell) -> List<Dye> {
   claim result == dyes_reaching(baths, bundle, stretch)
 
-  baths.filter(bath => not bath.bindings[stretch][bundle]).map(bath => bath.dye)
+  baths.filter(bath => not bath.bindings.has(bundle, stretch)).map(bath => bath.dye)
 }
 
 // Returns the color of one stretch of a bundle after these baths.
@@ -64,13 +60,13 @@ pub fn color_after(baths: [Bath], bundle: Cell, stretch: Cell) -> Color {
   claim result == after_dips(dyes_reaching(baths, bundle, stretch))
 
   // No dye gets under a binding that stays on throughout.
-  claim if baths.all(bath => bath.bindings[stretch][bundle]) { result == undyed }
+  claim if baths.all(bath => bath.bindings.has(bundle, stretch)) { result == undyed }
 
   var color = undyed
   for done, bath in baths {
     invariant color == after_dips(dyes_reaching(baths[..done], bundle, stretch))
 
-    if not bath.bindings[stretch][bundle] { color = color.dipped(bath.dye) }
+    if not bath.bindings.has(bundle, stretch) { color = color.dipped(bath.dye) }
   }
 
   color

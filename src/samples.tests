@@ -3,8 +3,9 @@ import random
 import ./cloth { Cloth, Shift, pick_count }
 import ./dye { Dye }
 import ./fold { Fold }
+import ./grid { nowhere }
 import ./loom { Loom }
-import ./recipe { Bath, Recipe, no_bindings }
+import ./recipe { Bath, Recipe }
 import ./tension { weight_count }
 import ./warp { thread_count }
 
@@ -12,8 +13,8 @@ import ./warp { thread_count }
 pub fn speckled(across: Fold = :repeat_four, along: Fold = :repeat_four) -> Recipe {
   var rng = random.new(7)
   baths = [Dye.weld, :woad, :cochineal, :saffron, :madder].map(dye => {
-    var bindings = no_bindings
-    for edit row in bindings {
+    var bindings = nowhere
+    for edit row in bindings.value {
       for edit is_bound in row { is_bound = rng.below(2) == 0 }
     }
 

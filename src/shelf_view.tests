@@ -123,7 +123,7 @@ test "a length is shown with its own recipe, and not the bench's" {
   heading = side.find("Recipe") else panic("there's no recipe")
   expect side[heading + 1..][..2] == ["across: repeat × 4", "along: unfolded"]
   for index, bath in speckled().baths {
-    tied = bath.bindings.flat_map(row => row.filter(is_bound => is_bound)).size
+    tied = bath.bindings.value.flat_map(row => row.filter(is_bound => is_bound)).size
     expect side[heading + 3 + index] == "● {bath.dye.name} {tied} tied"
   }
 }

@@ -1,86 +1,70 @@
 // Works out the baths and bindings that give some cells a brush's dips, and leave the rest theirs.
 import ./dye { Dye }
 import ./fold { Cell, cell_count }
-import ./recipe { Bath, Recipe, dips_at, dyes_reaching, tied_everywhere }
+import ./grid { Grid, cells_where, everywhere, nowhere }
+import ./recipe { Bath, Recipe, dips_at, dyes_reaching }
 
-// Whether a stroke covers each cell of the frame, by stretch and then by bundle.
-pub type Area = [[Bool; cell_count]; cell_count]
-
-const nowhere: Area = [[false; cell_count]; cell_count]
-
-// Returns what `at(bundle, stretch)` says of each cell.
-fn grid(at: fn(Cell, Cell) -> Bool) -> Area {
-  var area = nowhere
-  for stretch in 0..cell_count {
-    var row = [false; cell_count]
-    for bundle in 0..cell_count { row[bundle] = at(bundle, stretch) }
-    area[stretch] = row
-  }
-
-  area
-}
-
-pub fn one_cell(bundle: Cell, stretch: Cell) -> Area {
+pub fn one_cell(bundle: Cell, stretch: Cell) -> Grid {
   claim every y in 0..cell_count {
-    every x in 0..cell_count { result[y][x] == (x == bundle and y == stretch) }
+    every x in 0..cell_count { result.has(x, y) == (x == bundle and y == stretch) }
   }
 
   var area = nowhere
-  area[stretch][bundle] = true
+  area.set(bundle, stretch, true)
   area
 }
 
-spec fn is_within(inner: Area, outer: Area) -> Bool {
+spec fn is_within(inner: Grid, outer: Grid) -> Bool {
   every stretch in 0..cell_count {
-    every bundle in 0..cell_count { outer[stretch][bundle] or not inner[stretch][bundle] }
+    every bundle in 0..cell_count { outer.has(bundle, stretch) or not inner.has(bundle, stretch) }
   }
 }
 
 // Whether the area has both or neither of any two open cells that are side by side.
-spec fn is_closed(area: Area, open: Area) -> Bool {
+spec fn is_closed(area: Grid, open: Grid) -> Bool {
   every a in 0..cell_count {
     every b in 1..cell_count {
-      (if open[a][b - 1] and open[a][b] { area[a][b - 1] == area[a][b] })
-        and (if open[b - 1][a] and open[b][a] { area[b - 1][a] == area[b][a] })
+      (if open.has(b - 1, a) and open.has(b, a) { area.has(b - 1, a) == area.has(b, a) })
+        and (if open.has(a, b - 1) and open.has(a, b) { area.has(a, b - 1) == area.has(a, b) })
     }
   }
 }
 
 // Returns a cell, and all that are joined to it, side to side, through cells with the same dips.
-pub fn patch(baths: [Bath], bundle: Cell, stretch: Cell) -> Area {
+pub fn patch(baths: [Bath], bundle: Cell, stretch: Cell) -> Grid {
   spec alike = cells_with(baths, dips_at(baths, bundle, stretch))
-  claim result[stretch][bundle] and is_within(result, alike) and is_closed(result, alike)
+  claim result.has(bundle, stretch) and is_within(result, alike) and is_closed(result, alike)
 
   // It's the smallest such area, so it has no cell that isn't joined to the first.
-  claim every other: Area {
-    if other[stretch][bundle] and is_closed(other, alike) { is_within(result, other) }
+  claim every other: Grid {
+    if other.has(bundle, stretch) and is_closed(other, alike) { is_within(result, other) }
   }
 
   spread(one_cell(bundle, stretch), cells_with(baths, dips_at(baths, bundle, stretch)))
 }
 
-fn cells_with(baths: [Bath], dips: [Dye]) -> Area {
+fn cells_with(baths: [Bath], dips: [Dye]) -> Grid {
   claim every stretch in 0..cell_count {
     every bundle in 0..cell_count {
-      result[stretch][bundle] == (dyes_reaching(baths, bundle, stretch) == dips)
+      result.has(bundle, stretch) == (dyes_reaching(baths, bundle, stretch) == dips)
     }
   }
 
-  grid((bundle, stretch) => dips_at(baths, bundle, stretch) == dips)
+  cells_where((bundle, stretch) => dips_at(baths, bundle, stretch) == dips)
 }
 
 // Grows an area from side to side through the open cells, as far as it will go.
-fn spread(start: Area, open: Area) -> Area {
+fn spread(start: Grid, open: Grid) -> Grid {
   proved require is_within(start, open)
   claim is_within(start, result) and is_within(result, open) and is_closed(result, open)
-  claim every other: Area {
+  claim every other: Grid {
     if is_within(start, other) and is_closed(other, open) { is_within(result, other) }
   }
 
   var area = start
   loop {
     invariant is_within(start, area) and is_within(area, open)
-    invariant every other: Area {
+    invariant every other: Grid {
       if is_within(start, other) and is_closed(other, open) { is_within(area, other) }
     }
 
@@ -90,25 +74,26 @@ fn spread(start: Area, open: Area) -> Area {
   }
 }
 
-fn widened(area: Area, open: Area) -> Area {
+fn widened(area: Grid, open: Grid) -> Grid {
   claim every stretch in 0..cell_count {
     every bundle in 0..cell_count {
-      result[stretch][bundle]
-        == (area[stretch][bundle] or (open[stretch][bundle] and is_beside(area, bundle, stretch)))
+      result.has(bundle, stretch)
+        == (area.has(bundle, stretch)
+          or (open.has(bundle, stretch) and is_beside(area, bundle, stretch)))
     }
   }
 
-  grid((bundle, stretch) => {
-    area[stretch][bundle] or (open[stretch][bundle] and is_beside(area, bundle, stretch))
+  cells_where((bundle, stretch) => {
+    area.has(bundle, stretch) or (open.has(bundle, stretch) and is_beside(area, bundle, stretch))
   })
 }
 
 // Unlike the cursor, this doesn't wrap round the frame.
-fn is_beside(area: Area, bundle: Cell, stretch: Cell) -> Bool {
-  (bundle > 0 and area[stretch][bundle - 1])
-    or (bundle < cell_count - 1 and area[stretch][bundle + 1])
-    or (stretch > 0 and area[stretch - 1][bundle])
-    or (stretch < cell_count - 1 and area[stretch + 1][bundle])
+fn is_beside(area: Grid, bundle: Cell, stretch: Cell) -> Bool {
+  (bundle > 0 and area.has(bundle - 1, stretch))
+    or (bundle < cell_count - 1 and area.has(bundle + 1, stretch))
+    or (stretch > 0 and area.has(bundle, stretch - 1))
+    or (stretch < cell_count - 1 and area.has(bundle, stretch + 1))
 }
 
 // A bath in the new sequence, before the painted cells are tied or untied for it.
@@ -120,21 +105,21 @@ data Step {
 
 // Whether each cell of the area has exactly the brush's dips, and every other cell has kept its
 // own.
-pub spec fn is_painted(before: [Bath], after: [Bath], area: Area, brush: [Dye]) -> Bool {
+pub spec fn is_painted(before: [Bath], after: [Bath], area: Grid, brush: [Dye]) -> Bool {
   every stretch in 0..cell_count {
     every bundle in 0..cell_count {
       dyes_reaching(after, bundle, stretch)
-        == if area[stretch][bundle] { brush } else { dyes_reaching(before, bundle, stretch) }
+        == if area.has(bundle, stretch) { brush } else { dyes_reaching(before, bundle, stretch) }
     }
   }
 }
 
 pub spec fn is_tidy(baths: [Bath]) -> Bool {
-  baths.size == 1 or every bath in baths { bath.bindings != tied_everywhere }
+  baths.size == 1 or every bath in baths { bath.bindings != everywhere }
 }
 
 // Returns the recipe after a stroke, and which of its baths is then the chosen one.
-pub fn painted(recipe: Recipe, chosen: Size, area: Area, brush: [Dye]) -> (Recipe, Size) {
+pub fn painted(recipe: Recipe, chosen: Size, area: Grid, brush: [Dye]) -> (Recipe, Size) {
   require chosen < recipe.baths.size
   claim is_painted(recipe.baths, result.0.baths, area, brush)
   claim result.0.across == recipe.across and result.0.along == recipe.along
@@ -157,7 +142,11 @@ pub fn painted(recipe: Recipe, chosen: Size, area: Area, brush: [Dye]) -> (Recip
   prove every stretch in 0..cell_count {
     every bundle in 0..cell_count {
       dyes_reaching(baths, bundle, stretch)
-        == if cells[stretch][bundle] { brush } else { dyes_reaching(recipe.baths, bundle, stretch) }
+        == if cells.has(bundle, stretch) {
+          brush
+        } else {
+          dyes_reaching(recipe.baths, bundle, stretch)
+        }
     }
   } by {
     retying_gives_dips(steps, cells, bundle, stretch)
@@ -168,15 +157,17 @@ pub fn painted(recipe: Recipe, chosen: Size, area: Area, brush: [Dye]) -> (Recip
 }
 
 // A cell that has the brush's dips already is left alone, whichever baths it has them from.
-fn cells_to_change(baths: [Bath], area: Area, brush: [Dye]) -> Area {
+fn cells_to_change(baths: [Bath], area: Grid, brush: [Dye]) -> Grid {
   claim every stretch in 0..cell_count {
     every bundle in 0..cell_count {
-      result[stretch][bundle]
-        == (area[stretch][bundle] and dyes_reaching(baths, bundle, stretch) != brush)
+      result.has(bundle, stretch)
+        == (area.has(bundle, stretch) and dyes_reaching(baths, bundle, stretch) != brush)
     }
   }
 
-  grid((bundle, stretch) => area[stretch][bundle] and dips_at(baths, bundle, stretch) != brush)
+  cells_where(
+    (bundle, stretch) => area.has(bundle, stretch) and dips_at(baths, bundle, stretch) != brush
+  )
 }
 
 spec fn old_baths(steps: [Step]) -> [Bath] {
@@ -189,7 +180,7 @@ spec fn used_dyes(steps: [Step]) -> [Dye] {
 
 spec fn new_baths_are_tied(steps: [Step]) -> Bool {
   every step in steps {
-    step.old_index is not none or step.bath.bindings == tied_everywhere
+    step.old_index is not none or step.bath.bindings == everywhere
   }
 }
 
@@ -233,7 +224,7 @@ fn added(dyes: [Dye]) -> List<Step> {
   claim old_baths(result) == [] and used_dyes(result) == dyes and new_baths_are_tied(result)
 
   dyes.map(dye => {
-    Step { bath: Bath { dye, bindings: tied_everywhere }, old_index: none, is_used: true }
+    Step { bath: Bath { dye, bindings: everywhere }, old_index: none, is_used: true }
   })
 }
 
@@ -258,26 +249,30 @@ fn allowed_baths(baths: [Bath], brush: [Dye]) -> List<List<Bool>> {
   allowed
 }
 
-fn Step.retied(self, cells: Area) -> Bath {
+fn Step.retied(self, cells: Grid) -> Bath {
   claim result.dye == @bath.dye
   claim every stretch in 0..cell_count {
     every bundle in 0..cell_count {
-      result.bindings[stretch][bundle]
-        == if cells[stretch][bundle] { not @is_used } else { @bath.bindings[stretch][bundle] }
+      result.bindings.has(bundle, stretch)
+        == if cells.has(bundle, stretch) {
+          not @is_used
+        } else {
+          @bath.bindings.has(bundle, stretch)
+        }
     }
   }
 
-  bindings = grid((bundle, stretch) => {
-    if cells[stretch][bundle] { not @is_used } else { @bath.bindings[stretch][bundle] }
+  bindings = cells_where((bundle, stretch) => {
+    if cells.has(bundle, stretch) { not @is_used } else { @bath.bindings.has(bundle, stretch) }
   })
 
   Bath { dye: @bath.dye, bindings }
 }
 
-proof fn retying_gives_dips(steps: [Step], cells: Area, bundle: Cell, stretch: Cell) {
+proof fn retying_gives_dips(steps: [Step], cells: Grid, bundle: Cell, stretch: Cell) {
   require new_baths_are_tied(steps)
   claim dyes_reaching(steps.map(step => step.retied(cells)), bundle, stretch)
-    == if cells[stretch][bundle] {
+    == if cells.has(bundle, stretch) {
       used_dyes(steps)
     } else {
       dyes_reaching(old_baths(steps), bundle, stretch)
@@ -288,7 +283,7 @@ proof fn retying_gives_dips(steps: [Step], cells: Area, bundle: Cell, stretch: C
   }
 }
 
-fn dyes_something(bath: Bath) -> Bool { bath.bindings != tied_everywhere }
+fn dyes_something(bath: Bath) -> Bool { bath.bindings != everywhere }
 
 // A recipe needs a bath, so the first stays if none of them dyes anything.
 fn without_idle(baths: [Bath]) -> List<Bath> {

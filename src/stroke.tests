@@ -1,4 +1,4 @@
-import ./recipe { color_after, no_bindings }
+import ./recipe { color_after }
 
 // A slow model of a stroke, written from the rules in NOTES.md. It shares no code with the real
 // one.
@@ -18,12 +18,12 @@ fn every_choice(baths: [Bath], from: Size, brush: [Dye]) -> List<List<Size?>> {
 
 data Entry { bath: Bath, is_used: Bool, is_chosen: Bool }
 
-fn model(recipe: Recipe, chosen: Size, area: Area, brush: [Dye]) -> (Recipe, Size) {
+fn model(recipe: Recipe, chosen: Size, area: Grid, brush: [Dye]) -> (Recipe, Size) {
   var cells = List<(Cell, Cell)>()
   for y in 0..12 {
     for x in 0..12 {
-      dips = recipe.baths.filter(bath => not bath.bindings[y][x]).map(bath => bath.dye)
-      if area[y][x] and dips != brush { cells.push((x, y)) }
+      dips = recipe.baths.filter(bath => not bath.bindings.value[y][x]).map(bath => bath.dye)
+      if area.value[y][x] and dips != brush { cells.push((x, y)) }
     }
   }
 
@@ -43,14 +43,14 @@ fn model(recipe: Recipe, chosen: Size, area: Area, brush: [Dye]) -> (Recipe, Siz
     if best[dip] is some(at) {
       next_used = at
     } else {
-      bath = Bath { dye, bindings: [[true; 12]; 12] }
+      bath = Bath { dye, bindings: Grid([[true; 12]; 12]) }
       entries.insert(next_used, Entry { bath, is_used: true, is_chosen: false })
     }
   }
 
   var baths = List<Bath>(), is_past_chosen = false, next: Size? = none
   for edit entry in entries {
-    for (x, y) in cells { entry.bath.bindings[y][x] = not entry.is_used }
+    for (x, y) in cells { entry.bath.bindings.value[y][x] = not entry.is_used }
     if entry.is_chosen { is_past_chosen = true }
     if entry.bath.bound_count() == 144 { continue }
     if is_past_chosen and next is none { next = baths.size }
@@ -65,14 +65,14 @@ fn of_baths(baths: [Bath]) -> Recipe { Recipe { across: :mirror, along: :flat, b
 
 // A bath that reaches only these cells of the top row.
 fn open_at(dye: Dye, bundles: [Cell]) -> Bath {
-  var bindings = tied_everywhere
-  for bundle in bundles { bindings[0][bundle] = false }
+  var bindings = everywhere
+  for bundle in bundles { bindings.set(bundle, 0, false) }
   Bath { dye, bindings }
 }
 
-fn top_row(bundles: [Cell]) -> Area {
+fn top_row(bundles: [Cell]) -> Grid {
   var area = nowhere
-  for bundle in bundles { area[0][bundle] = true }
+  for bundle in bundles { area.set(bundle, 0, true) }
   area
 }
 
@@ -120,7 +120,7 @@ test "stroke after stroke agrees with the model" (
 
 test "any area of any recipe is painted as the model paints it" (
   recipe: Recipe,
-  area: Area,
+  area: Grid,
   dyes: List<Dye>,
   chosen: u8,
 ) {
@@ -142,22 +142,22 @@ test "if the chosen bath goes, the next is chosen even if it's new, or else the 
 }
 
 test "a bath that's tied everywhere goes only with a stroke that changes something" {
-  recipe = of_baths([open_at(:iron, []), Bath { dye: :weld, bindings: no_bindings }])
+  recipe = of_baths([open_at(:iron, []), Bath { dye: :weld, bindings: nowhere }])
   expect painted(recipe, 0, top_row([0]), [:weld]) == (recipe, 0)
   expect painted(recipe, 0, top_row([0]), []).0.baths.map(bath => bath.dye) == [:weld]
 }
 
 // The model of a patch: walks from a cell to each of its sides.
-fn walk(baths: [Bath], dips: [Dye], x: Int, y: Int, edit seen: Area) {
-  if not (0 <= x < 12 and 0 <= y < 12) or seen[y][x] { return }
-  if baths.filter(bath => not bath.bindings[y][x]).map(bath => bath.dye) != dips { return }
-  seen[y][x] = true
+fn walk(baths: [Bath], dips: [Dye], x: Int, y: Int, edit seen: Grid) {
+  if not (0 <= x < 12 and 0 <= y < 12) or seen.value[y][x] { return }
+  if baths.filter(bath => not bath.bindings.value[y][x]).map(bath => bath.dye) != dips { return }
+  seen.value[y][x] = true
   for (across, down) in [(1, 0), (-1, 0), (0, 1), (0, -1)] {
     walk(baths, dips, x + across, y + down, edit seen)
   }
 }
 
-test "a patch is all that can be walked to" (layers: [(Bool, Area); 3], x: Cell, y: Cell) {
+test "a patch is all that can be walked to" (layers: [(Bool, Grid); 3], x: Cell, y: Cell) {
   baths = layers[..each(1..=3)].map(((is_weld, bindings)) => Bath {
     dye: if is_weld { :weld } else { :woad },
     bindings,
@@ -170,7 +170,8 @@ test "a patch is all that can be walked to" (layers: [(Bool, Area); 3], x: Cell,
 
 test "a patch doesn't cross a corner, or wrap round the frame" {
   var bath = open_at(:weld, [0, 11])
-  (bath.bindings[1][1], bath.bindings[11][0]) = (false, false)
+  bath.bindings.set(1, 1, false)
+  bath.bindings.set(0, 11, false)
   expect patch([bath], 0, 0) == top_row([0]) and patch([bath], 11, 0) == top_row([11])
 }
 

@@ -1,10 +1,11 @@
 import ./fold { Fold }
-import ./recipe { Bath, no_bindings }
+import ./grid { everywhere, nowhere }
+import ./recipe { Bath }
 
 // A madder bath in which only the frame's top left cell is bound.
 fn one_knot() -> Bath {
-  var bindings = no_bindings
-  bindings[0][0] = true
+  var bindings = nowhere
+  bindings.set(0, 0, true)
   Bath { dye: :madder, bindings }
 }
 
@@ -30,13 +31,13 @@ test "one binding is mirrored across and repeated along" {
 }
 
 test "a stretch that's untied between baths takes only the later dye" {
-  baths: List<Bath> = [one_knot(), Bath { dye: :woad, bindings: no_bindings }]
+  baths: List<Bath> = [one_knot(), Bath { dye: :woad, bindings: nowhere }]
   colors = Warp(Recipe { across: :flat, along: :flat, baths }).threads[0].colors
   expect colors[3] == undyed.dipped(:woad)
   expect colors[4] == undyed.dipped(:madder).dipped(:woad)
 }
 
-const all_bound = Bath { dye: :iron, bindings: [[true; cell_count]; cell_count] }
+const all_bound = Bath { dye: :iron, bindings: everywhere }
 
 test "a warp that's bound all over stays undyed" {
   warp = Warp(Recipe { across: each(Fold.all), along: each(Fold.all), baths: [all_bound] })
@@ -48,7 +49,7 @@ test "a bath leaves no trace where it was bound" (recipe: Recipe, column: Place,
   stretch = recipe.along.locate(segment).0
   reached = Recipe {
     ..recipe,
-    baths: recipe.baths.filter(bath => not bath.bindings[stretch][bundle]) + [all_bound],
+    baths: recipe.baths.filter(bath => not bath.bindings.has(bundle, stretch)) + [all_bound],
   }
 
   expect Warp(recipe).threads[column].colors[segment]
