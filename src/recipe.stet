@@ -52,7 +52,7 @@ pub spec fn dyes_reaching(baths: [Bath], bundle: Cell, stretch: Cell) -> [Dye] {
 pub fn dips_at(baths: [Bath], bundle: Cell, stretch: Cell) -> List<Dye> {
   claim result == dyes_reaching(baths, bundle, stretch)
 
-  baths.filter(bath => not bath.bindings.has(bundle, stretch)).map(bath => bath.dye)
+  baths.filter_map(bath => if bath.bindings.has(bundle, stretch) { none } else { bath.dye })
 }
 
 // Returns the color of one stretch of a bundle after these baths.
@@ -62,12 +62,5 @@ pub fn color_after(baths: [Bath], bundle: Cell, stretch: Cell) -> Color {
   // No dye gets under a binding that stays on throughout.
   claim if baths.all(bath => bath.bindings.has(bundle, stretch)) { result == undyed }
 
-  var color = undyed
-  for done, bath in baths {
-    invariant color == after_dips(dyes_reaching(baths[..done], bundle, stretch))
-
-    if not bath.bindings.has(bundle, stretch) { color = color.dipped(bath.dye) }
-  }
-
-  color
+  color_of(dips_at(baths, bundle, stretch))
 }

@@ -1,6 +1,6 @@
 // A warp is the dyed threads, unfolded and laid side by side for the loom.
 import ./dye { Color, undyed }
-import ./fold { Cell, Place, Ply, cell_count, place_count, ply_count }
+import ./fold { Cell, Ply, cell_count, place_count, ply_count }
 import ./recipe { Recipe, after_dips, color_after, dyes_reaching }
 
 pub const thread_count = place_count
@@ -36,8 +36,12 @@ pub fn Warp.new(recipe: Recipe) -> Warp {
     }
   }
 
-  var threads = [dyed_thread(recipe, 0); thread_count]
-  for column in 1..thread_count { threads[column] = dyed_thread(recipe, column) }
+  bundles = List.filled_by(cell_count, bundle => bundle_colors(recipe, bundle))
+  var threads = [Thread { bundle: 0, ply: 0, colors: bundles[0] }; thread_count]
+  for column in 0..thread_count {
+    (bundle, ply) = recipe.across.locate(column)
+    threads[column] = Thread { bundle, ply, colors: bundles[bundle] }
+  }
 
   proof {
     prove every bundle in 0..cell_count {
@@ -52,10 +56,14 @@ pub fn Warp.new(recipe: Recipe) -> Warp {
   Warp { threads }
 }
 
-fn dyed_thread(recipe: Recipe, column: Place) -> Thread {
-  (bundle, ply) = recipe.across.locate(column)
+// A bundle's threads are tied and dipped together, so they all have these colors.
+fn bundle_colors(recipe: Recipe, bundle: Cell) -> [Color; segment_count] {
+  claim every segment, color in result {
+    color == after_dips(dyes_reaching(recipe.baths, bundle, recipe.along.locate(segment).0))
+  }
+
   stretches = List.filled_by(cell_count, stretch => color_after(recipe.baths, bundle, stretch))
   var colors = [undyed; segment_count]
   for segment in 0..segment_count { colors[segment] = stretches[recipe.along.locate(segment).0] }
-  Thread { bundle, ply, colors }
+  colors
 }

@@ -1,4 +1,4 @@
-import ./fold { Fold }
+import ./fold { Fold, Place }
 import ./grid { everywhere, nowhere }
 import ./recipe { Bath }
 
