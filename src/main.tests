@@ -2,7 +2,7 @@
 import sockets { FakeSignals }
 import system { FakeDisk, FakeEnv, FakeLog, FakeStdin, FakeStdout }
 import unix { FakeTerminal }
-import ./player { ctrl_c }
+import ./player { ctrl_c, saved_cloths, to_blank }
 
 with Env = FakeEnv.new(),
   Fs, Disk, FileInfo, FileControl = FakeDisk.new(),
@@ -49,6 +49,16 @@ test "a saved length is on the shelf at the next start" {
   Stdin.after(1s, "\t\t")
   Stdin.after(2s, "q")
   expect main() == 0 and Stdout.out.contains("length-001")
+}
+
+test "README.md's first length is saved, however long the reader takes" {
+  run_as_written()
+  (reading, waiting) = each((1s, 10s), (30s, 10s), (1s, 20s))
+  Stdin.after(reading, "\t{to_blank} LLL\r++")
+  Stdin.after(reading + waiting, "sqy")
+  expect main() == 0 and Fs.files.keys() == ["cloth/length-001.json"]
+  expect saved_cloths()[0].recipe.baths.map(bath => (bath.dye, bath.bound_count()))
+    == [(:indigo, 4)]
 }
 
 test "a damaged file is reported, and doesn't stop the program" {

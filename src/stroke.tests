@@ -1,7 +1,7 @@
 import ./recipe { color_after }
 
-// A slow model of a stroke, written from the rules in NOTES.md. It shares no code with the real
-// one.
+// A slow model of a stroke, written from the rules in README.md and NOTES.md. It shares no code
+// with the real one.
 
 // Returns every way to give each dip an old bath, or none for a new one, with the earliest first.
 fn every_choice(baths: [Bath], from: Size, brush: [Dye]) -> List<List<Size?>> {
